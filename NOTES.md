@@ -1,0 +1,13 @@
+# Notes
+
+## Open questions
+- **Can a statement be taken back?** The spec doesn't ask for that, so an accepted statement stays for good. To try something out, work on a copy.
+- **Do the values settle how two keys relate?** We say no. Many permutations take 0 to 1, so two anchored keys that no chain connects still have no relation. For the same reason, a second relation between two connected keys is refused unless it equals the first, even if both would give the same values.
+- **Does a chain have to be the shortest?** We say no. It has no step that could be left out, but a later statement that only repeated what was known may offer a shorter way, and isn't used.
+
+## Rules that must always hold
+1. What I stated and had accepted stays true in every later answer.
+2. Every answer follows from what I stated. Its chain has only accepted statements, leads from the one key to the other, and adds up to the answer, even when the order of composition matters.
+3. A statement is refused only if it contradicts accepted ones, and the refusal shows which.
+4. A refused statement changes nothing.
+5. A key has a value exactly when its group has an anchor, and that value agrees with every accepted anchor. So two anchored groups join only if their anchors agree.
