@@ -1,0 +1,23 @@
+import big { Integer }
+import ../relation { Relation }
+
+// A difference between whole numbers: the second key is the first plus `amount`. Amounts and values
+// can be of any size, so no chain of offsets overflows.
+pub data Offset { amount: Integer }
+
+pub fn Offset.new(amount: Int) -> Offset { Offset { amount: Integer.from_int(amount) } }
+
+pub Offset is Relation {
+  Value = Integer
+
+  fn identity() -> Offset { Offset(0) }
+  fn then(self, next: Offset) -> Offset { Offset { amount: @amount.add(next.amount) } }
+  fn inverse(self) -> Offset { Offset { amount: @amount.neg() } }
+  fn apply(self, value: Integer) -> Integer { value.add(@amount) }
+}
+
+pub Offset is Shown {
+  fn text(self) -> Text {
+    if @amount.negative { "{@amount}" } else { "+{@amount}" }
+  }
+}
