@@ -5,6 +5,8 @@ pub module
 
 import ./relations/offset
 import ./relations/parity
+import ./relations/permutation
 
 pub type Offset = offset.Offset
 pub type Parity = parity.Parity
+pub type Permutation = permutation.Permutation
