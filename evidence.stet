@@ -5,7 +5,31 @@ import ./relation { Relation }
 // Says that `relation` takes the value of `from` to the value of `to`.
 pub data Statement<K: Owned, R: Relation> { from: K, to: K, relation: R }
 
+// An accepted statement, as it was made, with the number that it was given. A reversed step walks
+// it from `to` back to `from`.
+pub data Step<K: Owned, R: Relation> { number: Size, statement: Statement<K, R>, is_reversed: Bool }
+
+pub fn Step.start(self) -> read K {
+  if @is_reversed { @statement.to } else { @statement.from }
+}
+
+pub fn Step.end(self) -> read K {
+  if @is_reversed { @statement.from } else { @statement.to }
+}
+
+// The relation that takes the value at the step's start to the value at its end.
+pub fn Step.relation(self) -> R {
+  if @is_reversed { @statement.relation.inverse() } else { @statement.relation }
+}
+
+// Proves how two keys relate. The steps lead from `from` to `to`, and their relations, composed in
+// that order, give `relation`. No key is visited twice.
+pub data Chain<K: Owned, R: Relation> { from: K, to: K, relation: R, steps: List<Step<K, R>> }
+
+// The numbers of the chain's statements, in its order.
+pub fn Chain.numbers(self) -> List<Size> { @steps.map(step => step.number) }
+
 // Why a statement was refused.
 pub type Contradiction<K: Owned, R: Relation> =
   // The keys already relate in another way.
-  | relation_differs(stated: Statement<K, R>, known: R)
+  | relation_differs(stated: Statement<K, R>, known: Chain<K, R>)

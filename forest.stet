@@ -1,12 +1,20 @@
 // The union-find itself, on nodes that are numbered from 0.
 //
 // The smaller tree goes under the larger, so no node is more than log2(n) links from its root.
-// Paths are never compressed, which lets a question be answered without changing anything.
+// Paths are never compressed, which lets a question be answered without changing anything, and
+// keeps each link as a record of the statement that made it.
 
+import ./evidence { Statement, Step }
 import ./relation { Relation }
 
-// `to_parent` takes the node's value to its parent's.
-type Link<R: Relation> { parent: Size, to_parent: R }
+type Link<R: Relation> {
+  parent: Size,
+  // Takes the node's value to its parent's.
+  to_parent: R,
+  // The statement that joined the two trees, walked from the node's tree to the parent's. Its ends
+  // can be any nodes of those trees.
+  cause: Step<Size, R>,
+}
 
 // A root has no link. `size` counts the node and all that are below it.
 type Node<R: Relation> { link: Link<R>?, size: Size }
@@ -41,18 +49,65 @@ pub fn Forest.relation(self, from: Size, to: Size) -> R? {
   @to_root(from).then(@to_root(to).inverse())
 }
 
-// Joins two different trees, so that `relation` takes the value of `from` to that of `to`.
-pub fn Forest.join(edit self, from: Size, to: Size, relation: R) {
-  (from_root, to_root) = (@root(from), @root(to))
-  across = @to_root(from).inverse().then(relation).then(@to_root(to))
-  if @nodes[from_root].size <= @nodes[to_root].size {
-    @attach(from_root, Link { parent: to_root, to_parent: across })
-  } else {
-    @attach(to_root, Link { parent: from_root, to_parent: across.inverse() })
+// Joins the two different trees that a statement connects. Its number has to be higher than that of
+// any earlier one.
+pub fn Forest.join(edit self, number: Size, take statement: Statement<Size, R>) {
+  is_reversed = @nodes[@root(statement.from)].size > @nodes[@root(statement.to)].size
+  cause = Step { number, statement, is_reversed }
+  (child, parent) = (@root(cause.start()), @root(cause.end()))
+  to_parent = @to_root(cause.start()).inverse().then(cause.relation()).then(@to_root(cause.end()))
+  @nodes[parent].size += @nodes[child].size
+  @nodes[child].link = Link { parent, to_parent, cause }
+}
+
+// The statements that lead from one node to another in the same tree.
+//
+// The statement that first connected them is on the way, and splits it into two shorter ways: up to
+// its start, and on from its end. The second waits on a stack, since a way can be very long.
+pub fn Forest.path(self, from: Size, to: Size) -> List<Step<Size, R>> {
+  var steps = List<Step<Size, R>>(), postponed = List<Leg<R>>()
+  var at = from, goal = to
+  loop {
+    if at != goal {
+      first = @first_connection(at, goal)
+      start = first.start()
+      postponed.push(Leg { first, goal })
+      goal = start
+    } else {
+      leg = postponed.pop() else return steps
+      (at, goal) = (leg.first.end(), leg.goal)
+      steps.push(leg.first)
+    }
   }
 }
 
-fn Forest.attach(edit self, child: Size, take link: Link<R>) {
-  @nodes[link.parent].size += @nodes[child].size
-  @nodes[child].link = link
+// A part of a way, of which only the first step is known.
+type Leg<R: Relation> { first: Step<Size, R>, goal: Size }
+
+// The statement that put two different nodes in one tree, walked from the side of `from`.
+//
+// That's the newest link between them. Links get newer toward the root, so if the older one is
+// always climbed first, the two climbs meet just after it.
+fn Forest.first_connection(self, from: Size, to: Size) -> Step<Size, R> {
+  var near = from, far = to
+  loop {
+    if @is_linked_earlier(near, far) {
+      link = @nodes[near].link else never
+      if link.parent == far { return link.cause }
+      near = link.parent
+    } else {
+      link = @nodes[far].link else panic("the two nodes are in one tree")
+      if link.parent == near {
+        return Step { ..link.cause, is_reversed: not link.cause.is_reversed }
+      }
+
+      far = link.parent
+    }
+  }
+}
+
+fn Forest.is_linked_earlier(self, node: Size, other: Size) -> Bool {
+  link = @nodes[node].link else return false
+  other_link = @nodes[other].link else return true
+  link.cause.number < other_link.cause.number
 }

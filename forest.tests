@@ -9,7 +9,8 @@ test "a line of nodes makes a shallow tree, whichever way it's joined" {
   var forest = Forest<Parity>()
   for _ in 0..1000 { forest.add() }
   for node in 1..1000 {
-    if is_forward { forest.join(node - 1, node, :same) } else { forest.join(node, node - 1, :same) }
+    (from, to) = if is_forward { (node - 1, node) } else { (node, node - 1) }
+    forest.join(node, Statement { from, to, relation: :same })
   }
 
   expect every node in 0..1000 { forest.depth(node) <= 2 }
