@@ -5,6 +5,9 @@ import ./relation { Relation }
 // Says that `relation` takes the value of `from` to the value of `to`.
 pub data Statement<K: Owned, R: Relation> { from: K, to: K, relation: R }
 
+// Says that a key has a known value.
+pub data Anchor<K: Owned, R: Relation> { key: K, value: R.Value }
+
 // An accepted statement, as it was made, with the number that it was given. A reversed step walks
 // it from `to` back to `from`.
 pub data Step<K: Owned, R: Relation> { number: Size, statement: Statement<K, R>, is_reversed: Bool }
@@ -29,7 +32,33 @@ pub data Chain<K: Owned, R: Relation> { from: K, to: K, relation: R, steps: List
 // The numbers of the chain's statements, in its order.
 pub fn Chain.numbers(self) -> List<Size> { @steps.map(step => step.number) }
 
+// Proves a key's value. The chain leads to that key from an accepted anchor's, and its relation
+// takes the anchor's value to `value`.
+pub data Derivation<K: Owned, R: Relation> {
+  anchor_number: Size,
+  anchor: Anchor<K, R>,
+  chain: Chain<K, R>,
+  value: R.Value,
+}
+
+// The number of the anchor, and then those of the chain.
+pub fn Derivation.numbers(self) -> List<Size> { [@anchor_number].list() + @chain.numbers() }
+
 // Why a statement was refused.
 pub type Contradiction<K: Owned, R: Relation> =
   // The keys already relate in another way.
   | relation_differs(stated: Statement<K, R>, known: Chain<K, R>)
+  // The statement would join two groups, but doesn't take the one key's value to the other's.
+  | anchors_disagree(stated: Statement<K, R>, from: Derivation<K, R>, to: Derivation<K, R>)
+  // The key already has another value.
+  | value_differs(stated: Anchor<K, R>, known: Derivation<K, R>)
+
+// The numbers of the accepted statements that rule out the refused one. There are none if it
+// contradicts itself, by saying that a key differs from that same key.
+pub fn Contradiction.numbers(self) -> List<Size> {
+  match self {
+    :relation_differs(_, known) => known.numbers()
+    :anchors_disagree(_, from, to) => from.numbers() + to.numbers()
+    :value_differs(_, known) => known.numbers()
+  }
+}

@@ -49,15 +49,16 @@ pub fn Forest.relation(self, from: Size, to: Size) -> R? {
   @to_root(from).then(@to_root(to).inverse())
 }
 
-// Joins the two different trees that a statement connects. Its number has to be higher than that of
-// any earlier one.
-pub fn Forest.join(edit self, number: Size, take statement: Statement<Size, R>) {
+// Joins the two different trees that a statement connects, and returns their root. Its number has
+// to be higher than that of any earlier one.
+pub fn Forest.join(edit self, number: Size, take statement: Statement<Size, R>) -> ignorable Size {
   is_reversed = @nodes[@root(statement.from)].size > @nodes[@root(statement.to)].size
   cause = Step { number, statement, is_reversed }
   (child, parent) = (@root(cause.start()), @root(cause.end()))
   to_parent = @to_root(cause.start()).inverse().then(cause.relation()).then(@to_root(cause.end()))
   @nodes[parent].size += @nodes[child].size
   @nodes[child].link = Link { parent, to_parent, cause }
+  parent
 }
 
 // The statements that lead from one node to another in the same tree.

@@ -15,8 +15,10 @@ pub type Parity = parity.Parity
 pub type Permutation = permutation.Permutation
 
 pub type Statement<K: Owned, R: Relation> = evidence.Statement<K, R>
+pub type Anchor<K: Owned, R: Relation> = evidence.Anchor<K, R>
 pub type Step<K: Owned, R: Relation> = evidence.Step<K, R>
 pub type Chain<K: Owned, R: Relation> = evidence.Chain<K, R>
+pub type Derivation<K: Owned, R: Relation> = evidence.Derivation<K, R>
 pub type Contradiction<K: Owned, R: Relation> = evidence.Contradiction<K, R>
 
 // Keys of type K, in groups whose members are related by Rs. Keys needn't be added: one that no
@@ -25,12 +27,16 @@ pub type DisjointSets<K: Key + Owned + Copy, R: Relation> {
   // A key's position here is its node in the forest.
   keys: Set<K>,
   forest: Forest<R>,
-  // How many statements have been accepted, which is the number that the next one gets.
+  // One anchor for each group that has any, by the group's root. The others agree with it.
+  anchors: Map<Size, NumberedAnchor<K, R>>,
+  // How many relations and anchors have been accepted, which is the next one's number.
   pub readonly statement_count: Size,
 }
 
+type NumberedAnchor<K: Owned, R: Relation> { number: Size, anchor: Anchor<K, R> }
+
 pub fn DisjointSets.new() -> DisjointSets<K, R> {
-  DisjointSets { keys: Set(), forest: Forest(), statement_count: 0 }
+  DisjointSets { keys: Set(), forest: Forest(), anchors: Map(), statement_count: 0 }
 }
 
 // States that `relation` takes the value of `from` to the value of `to`, and returns the number by
@@ -38,18 +44,55 @@ pub fn DisjointSets.new() -> DisjointSets<K, R> {
 // nothing.
 pub fn DisjointSets.relate(edit self, from: read K, to: read K, relation: R) -> ignorable Size
     fails Contradiction<K, R> {
-  if @relation(from, to) is some(known) and known != relation {
-    fail :relation_differs(Statement { from, to, relation }, @explain(from, to) else never)
-  }
+  stated = Statement<K, R> { from, to, relation }
+  if @contradiction_of(stated) is some(contradiction) { fail contradiction }
 
   number = @statement_count
   @statement_count += 1
   (start, end) = (@add_key(from), @add_key(to))
-  if @forest.root(start) != @forest.root(end) {
-    @forest.join(number, Statement<Size, R> { from: start, to: end, relation })
+  (start_root, end_root) = (@forest.root(start), @forest.root(end))
+  if start_root != end_root {
+    root = @forest.join(number, Statement<Size, R> { from: start, to: end, relation })
+    former_root = if root == start_root { end_root } else { start_root }
+    if @anchors.swap_remove(former_root) is some(anchor) { @keep_earlier_anchor(root, anchor) }
   }
 
   number
+}
+
+fn DisjointSets.contradiction_of(self, stated: Statement<K, R>) -> Contradiction<K, R>? {
+  Statement { from, to, relation } = stated
+  if @relation(from, to) is some(known) {
+    if known == relation { return none }
+    return :relation_differs(stated, @explain(from, to) else never)
+  }
+
+  // A group that has no anchor can be joined to any other.
+  from_value = try @value(from)
+  to_value = try @value(to)
+  if relation.apply(from_value) == to_value { return none }
+  :anchors_disagree(stated, @explain_value(from) else never, @explain_value(to) else never)
+}
+
+// States a key's value, which gives values to its whole group, and returns the number by which
+// derivations will cite that. If the key has another value, it fails and changes nothing.
+pub fn DisjointSets.anchor(edit self, key: read K, value: R.Value) -> ignorable Size
+    fails Contradiction<K, R> {
+  anchor = Anchor<K, R> { key, value }
+  if @value(key) is some(known) and known != value {
+    fail :value_differs(anchor, @explain_value(key) else never)
+  }
+
+  number = @statement_count
+  @statement_count += 1
+  node = @add_key(key)
+  @keep_earlier_anchor(@forest.root(node), NumberedAnchor { number, anchor })
+  number
+}
+
+fn DisjointSets.keep_earlier_anchor(edit self, root: Size, take offered: NumberedAnchor<K, R>) {
+  if @anchors.get(root) is some(kept) and kept.number < offered.number { return }
+  @anchors[root] = offered
 }
 
 // Returns the key's node, which is made if the key is new.
@@ -91,4 +134,22 @@ pub fn DisjointSets.is_connected(self, from: read K, to: read K) -> Bool {
   start = @keys.position(from) else return false
   end = @keys.position(to) else return false
   @forest.root(start) == @forest.root(end)
+}
+
+// The key's value, or none if its group has no anchor.
+pub fn DisjointSets.value(self, key: read K) -> R.Value? {
+  anchor = (try @anchor_of(key)).anchor
+  (@relation(anchor.key, key) else never).apply(anchor.value)
+}
+
+// The same answer as `value`, with the statements that prove it. They start from the earliest
+// anchor in the key's group.
+pub fn DisjointSets.explain_value(self, key: read K) -> Derivation<K, R>? {
+  NumberedAnchor { number, anchor } = try @anchor_of(key)
+  chain = @explain(anchor.key, key) else never
+  Derivation { anchor_number: number, anchor, value: chain.relation.apply(anchor.value), chain }
+}
+
+fn DisjointSets.anchor_of(self, key: read K) -> read NumberedAnchor<K, R>? {
+  @anchors.get(@forest.root(try @keys.position(key)))
 }
