@@ -19,17 +19,36 @@ type Link<R: Relation> {
 // A root has no link. `size` counts the node and all that are below it.
 type Node<R: Relation> { link: Link<R>?, size: Size }
 
-pub type Forest<R: Relation> { nodes: List<Node<R>> }
+pub type Forest<R: Relation> {
+  nodes: List<Node<R>>,
+  // Following `next` from any node goes once around its tree.
+  next: List<Size>,
+}
 
-pub fn Forest.new() -> Forest<R> { Forest { nodes: [] } }
+pub fn Forest.new() -> Forest<R> { Forest { nodes: [], next: [] } }
 
 // Adds a node in a tree of its own.
-pub fn Forest.add(edit self) { @nodes.push(Node { link: none, size: 1 }) }
+pub fn Forest.add(edit self) {
+  @next.push(@nodes.size)
+  @nodes.push(Node { link: none, size: 1 })
+}
 
 pub fn Forest.root(self, node: Size) -> Size {
   var at = node
   while @nodes[at].link is some(link) { at = link.parent }
   at
+}
+
+// All the nodes that are in a tree with this one, in increasing order.
+pub fn Forest.members(self, node: Size) -> List<Size> {
+  var members: List<Size> = [node], at = @next[node]
+  while at != node {
+    members.push(at)
+    at = @next[at]
+  }
+
+  members.sort()
+  members
 }
 
 // The relation that takes a node's value to its root's.
@@ -58,6 +77,7 @@ pub fn Forest.join(edit self, number: Size, take statement: Statement<Size, R>) 
   to_parent = @to_root(cause.start()).inverse().then(cause.relation()).then(@to_root(cause.end()))
   @nodes[parent].size += @nodes[child].size
   @nodes[child].link = Link { parent, to_parent, cause }
+  @next.swap(child, parent)  // This splices the two rings into one.
   parent
 }
 

@@ -136,6 +136,23 @@ pub fn DisjointSets.is_connected(self, from: read K, to: read K) -> Bool {
   @forest.root(start) == @forest.root(end)
 }
 
+// The keys that are connected to this one, itself included, in the order that they were first
+// named.
+pub fn DisjointSets.group(self, key: read K) -> List<K> {
+  node = @keys.position(key) else return [key]
+  @forest.members(node).map(member => @keys.key_at(member))
+}
+
+// The group of every key that an accepted statement names, ordered by their first keys.
+pub fn DisjointSets.groups(self) -> List<List<K>> {
+  var by_root = Map<Size, List<K>>()
+  for node in 0..@keys.size {
+    by_root.get_or_insert(@forest.root(node), []).push(@keys.key_at(node))
+  }
+
+  by_root.values()
+}
+
 // The key's value, or none if its group has no anchor.
 pub fn DisjointSets.value(self, key: read K) -> R.Value? {
   anchor = (try @anchor_of(key)).anchor

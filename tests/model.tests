@@ -126,6 +126,7 @@ fn Trial.check_answers(self, key_count: Int) {
       if chain is some(known) { check_chain(@facts, known, from, to) }
     }
 
+    expect @sets.group(from).sorted() == found.keys().sorted()
     expect @sets.value(from) == values(@facts, from).first()
     derivation = @sets.explain_value(from)
     expect derivation?.value == @sets.value(from)

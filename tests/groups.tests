@@ -1,0 +1,18 @@
+import offsets { DisjointSets, Parity }
+
+test "groups list their keys in the order that they were first named" {
+  var sets = DisjointSets<Text, Parity>()
+  sets.relate("d", "b", :same)
+  sets.anchor("alone", true)
+  sets.relate("c", "a", :opposite)
+  sets.relate("a", "d", :same)
+  expect sets.group("c") == ["d", "b", "c", "a"]
+  expect sets.group("stranger") == ["stranger"]
+  expect sets.groups().map(group => group.join(" ")) == ["d b c a", "alone"]
+}
+
+test "a refused statement adds no key" {
+  var sets = DisjointSets<Int, Parity>()
+  expect sets.relate(1, 1, :opposite) fails :relation_differs(_, _)
+  expect sets.groups().is_empty()
+}
