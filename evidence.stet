@@ -62,3 +62,47 @@ pub fn Contradiction.numbers(self) -> List<Size> {
     :value_differs(_, known) => known.numbers()
   }
 }
+
+// Evidence can be printed if its keys, relations and values can.
+
+pub Statement<K: Owned + Shown, R: Relation + Shown> is Shown {
+  fn text(self) -> Text { "{@from} to {@to} is {@relation}" }
+}
+
+pub Anchor<K: Owned + Shown, R: Relation of Shown> is Shown {
+  fn text(self) -> Text { "{@key} is {@value}" }
+}
+
+pub Step<K: Owned + Shown, R: Relation + Shown> is Shown {
+  fn text(self) -> Text {
+    if not @is_reversed { return "#{@number}: {@statement}" }
+    "#{@number}: {@statement}, so {@start()} to {@end()} is {@relation()}"
+  }
+}
+
+pub Chain<K: Owned + Shown, R: Relation + Shown> is Shown {
+  fn text(self) -> Text {
+    reasons = if @steps.is_empty() { " they're the same key" } else { @step_lines() }
+    "{@from} to {@to} is {@relation}, because{reasons}"
+  }
+}
+
+fn Chain.step_lines<K: Owned + Shown, R: Relation + Shown>(self) -> Text {
+  @steps.map(step => "\n  {step}").join("")
+}
+
+pub Derivation<K: Owned + Shown, R: Shown + Relation of Shown> is Shown {
+  fn text(self) -> Text {
+    "{@chain.to} is {@value}, because\n  #{@anchor_number}: {@anchor}{@chain.step_lines()}"
+  }
+}
+
+pub Contradiction<K: Owned + Shown, R: Shown + Relation of Shown> is Shown {
+  fn text(self) -> Text {
+    match self {
+      :relation_differs(stated, known) => "can't accept that {stated}:\n{known}"
+      :anchors_disagree(stated, from, to) => "can't accept that {stated}:\n{from}\n{to}"
+      :value_differs(stated, known) => "can't accept that {stated}:\n{known}"
+    }
+  }
+}
