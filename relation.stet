@@ -39,3 +39,34 @@ pub fn broken_law<R: Relation>(a: R, b: R, c: R, value: R.Value) -> Law? {
   if a.then(b).apply(value) != b.apply(a.apply(value)) { return :then_applies_in_order }
   none
 }
+
+// Whether a type keeps the laws for all of its values, and `==` tells apart any two that differ.
+// The package's claims are made for such types. That's a condition, and not a claim on the trait,
+// so that nobody has to prove the laws in order to use the package.
+pub spec fn is_lawful<R: Relation>() -> Bool {
+  opaque
+
+  (every a: R {
+    every b: R { (a == b) == identical(a, b) }
+  })
+    and (every a: R.Value {
+      every b: R.Value { (a == b) == identical(a, b) }
+    })
+    and (every a: R {
+      identical(R.identity().then(a), a) and identical(a.then(R.identity()), a)
+    })
+    and (every a: R {
+      identical(a.then(a.inverse()), R.identity()) and identical(a.inverse().then(a), R.identity())
+    })
+    and (every a: R {
+      every b: R {
+        every c: R { identical(a.then(b).then(c), a.then(b.then(c))) }
+      }
+    })
+    and (every value: R.Value { identical(R.identity().apply(value), value) })
+    and (every a: R {
+      every b: R {
+        every value: R.Value { identical(a.then(b).apply(value), b.apply(a.apply(value))) }
+      }
+    })
+}

@@ -1,0 +1,19 @@
+// The package's claims are made for relations that keep the laws. These two of its own do.
+
+import big { Integer }
+import ./relation { broken_law, is_lawful }
+import ./relations/offset { Offset }
+import ./relations/parity { Parity }
+
+pub proof fn parities_are_lawful() { claim is_lawful<Parity>() }
+
+// This can't be put as `is_lawful`, whose calls have to return, since a sum may not fit in memory.
+pub proof fn offsets_keep_the_laws(a: Offset, b: Offset, c: Offset, value: Integer) {
+  claim broken_law(a, b, c, value) is none
+
+  prove every x: Integer {
+    every y: Integer { (x == y) == (x.value() == y.value()) }
+  } by {
+    x.equals_by_value(y)
+  }
+}
