@@ -29,6 +29,13 @@ pub fn Step.relation(self) -> R {
 // that order, give `relation`. No key is visited twice.
 pub data Chain<K: Owned, R: Relation> { from: K, to: K, relation: R, steps: List<Step<K, R>> }
 
+// Whether the steps go from one key to the other, each starting where the one before it ended.
+pub spec fn leads<K: Owned, R: Relation>(steps: [Step<K, R>], from: K, to: K) -> Bool {
+  (every i, step in steps {
+    identical(step.start(), if i > 0 { steps[i - 1].end() } else { from })
+  }) and identical(to, if steps.last() is some(last) { last.end() } else { from })
+}
+
 // The numbers of the chain's statements, in its order.
 pub fn Chain.numbers(self) -> List<Size> { @steps.map(step => step.number) }
 

@@ -4,8 +4,9 @@
 // Paths are never compressed, which lets a question be answered without changing anything, and
 // keeps each link as a record of the statement that made it.
 
-import ./evidence { Statement, Step }
-import ./relation { Relation }
+import ./evidence { Statement, Step, leads }
+import ./laws { adds_up }
+import ./relation { Relation, is_lawful }
 
 type Link<R: Relation> {
   parent: Size,
@@ -23,19 +24,54 @@ pub type Forest<R: Relation> {
   nodes: List<Node<R>>,
   // Following `next` from any node goes once around its tree.
   next: List<Size>,
+  // What climbing from each node would find: its root, and the relation that leads there.
+  pub readonly roots: ProofOnly<List<Size>>,
+  pub readonly to_roots: ProofOnly<List<R>>,
 }
+  claim @roots.size == @nodes.size and @to_roots.size == @nodes.size
+  claim every node in 0..@nodes.size {
+    if @nodes[node].link is some(link) {
+      link.parent < @nodes.size
+        and @roots[node] == @roots[link.parent]
+        and adds_up(link.to_parent, @to_roots[link.parent], @to_roots[node])
+    } else {
+      @roots[node] == node and identical(@to_roots[node], R.identity())
+    }
+  }
+  claim every root in @roots { root < @nodes.size and @nodes[root].link is none }
 
-pub fn Forest.new() -> Forest<R> { Forest { nodes: [], next: [] } }
+pub fn Forest.new() -> Forest<R> {
+  claim result.roots.size == 0
+
+  Forest { nodes: [], next: [], roots: proof_only([]), to_roots: proof_only([]) }
+}
 
 // Adds a node in a tree of its own.
 pub fn Forest.add(edit self) {
+  claim @roots == old @roots + [old @roots.size]
+  claim identical(@to_roots, old @to_roots + [R.identity()])
+  claim every node in 0..@roots.size { identical(@cause(node), (old self).cause(node)) }
+
+  @roots = proof_only(@roots + [@nodes.size])
+  @to_roots = proof_only(@to_roots + [R.identity()])
   @next.push(@nodes.size)
   @nodes.push(Node { link: none, size: 1 })
 }
 
 pub fn Forest.root(self, node: Size) -> Size {
+  claim node < @roots.size and result == @roots[node]
+
   var at = node
-  while @nodes[at].link is some(link) { at = link.parent }
+  while @nodes[at].link is some(link) {
+    invariant if node < @nodes.size {
+      at < @nodes.size and @roots[at] == @roots[node]
+    } else {
+      at == node
+    }
+
+    at = link.parent
+  }
+
   at
 }
 
@@ -53,17 +89,40 @@ pub fn Forest.members(self, node: Size) -> List<Size> {
 
 // The relation that takes a node's value to its root's.
 fn Forest.to_root(self, node: Size) -> R {
+  require node < @nodes.size
+  claim if is_lawful<R>() { identical(result, @to_roots[node]) }
+
   var at = node, total = R.identity()
+  proof laws.by_identity(@to_roots[node], @to_roots[node])
   while @nodes[at].link is some(link) {
+    invariant at < @nodes.size
+    invariant adds_up(total, @to_roots[at], @to_roots[node])
+
+    proof laws.in_a_row(
+      total,
+      link.to_parent,
+      @to_roots[node],
+      @to_roots[at],
+      @to_roots[link.parent],
+    )
     total = total.then(link.to_parent)
     at = link.parent
   }
 
+  proof laws.by_identity(total, @to_roots[node])
   total
 }
 
 // The relation that takes one node's value to another's, if they're in the same tree.
 pub fn Forest.relation(self, from: Size, to: Size) -> R? {
+  require from < @nodes.size and to < @nodes.size
+  claim (result is not none) == (@roots[from] == @roots[to])
+  claim if result is some(relation) { @implies(from, to, relation) }
+
+  proof if is_lawful<R>() {
+    laws.solved(@to_roots[from].then(@to_roots[to].inverse()), @to_roots[from], @to_roots[to])
+  }
+
   if @root(from) != @root(to) { return none }
   @to_root(from).then(@to_root(to).inverse())
 }
@@ -71,10 +130,62 @@ pub fn Forest.relation(self, from: Size, to: Size) -> R? {
 // Joins the two different trees that a statement connects, and returns their root. Its number has
 // to be higher than that of any earlier one.
 pub fn Forest.join(edit self, number: Size, take statement: Statement<Size, R>) -> ignorable Size {
+  spec from = (old statement).from
+  spec to = (old statement).to
+  require statement.from < @nodes.size and statement.to < @nodes.size
+  proved require @roots[statement.from] != @roots[statement.to]
+  claim @roots.size == old @roots.size
+  claim result == (old @roots)[from] or result == (old @roots)[to]
+  claim every node, root in old @roots {
+    @roots[node]
+      == if root == (old @roots)[from] or root == (old @roots)[to] { result } else { root }
+  }
+
+  claim @implies(from, to, (old statement).relation)
+  claim every a in 0..@roots.size {
+    every b in 0..@roots.size {
+      every relation: R {
+        if (old self).implies(a, b, relation) { @implies(a, b, relation) }
+      }
+    }
+  }
+
+  claim every node in 0..@roots.size {
+    identical(@cause(node), (old self).cause(node))
+      or (@cause(node) is some(step)
+        and step.number == number
+        and identical(step.statement, old statement))
+  }
+
   is_reversed = @nodes[@root(statement.from)].size > @nodes[@root(statement.to)].size
   cause = Step { number, statement, is_reversed }
   (child, parent) = (@root(cause.start()), @root(cause.end()))
   to_parent = @to_root(cause.start()).inverse().then(cause.relation()).then(@to_root(cause.end()))
+  spec before = @to_roots
+  spec after = rerooted(@roots, @to_roots, child, to_parent)
+  prove every a in 0..@roots.size {
+    every b in 0..@roots.size {
+      every relation: R {
+        if @roots[a] == @roots[b] and adds_up(relation, before[b], before[a]) {
+          adds_up(relation, after[b], after[a])
+        }
+      }
+    }
+  } by {
+    laws.extended(relation, before[a], before[b], to_parent, after[a], after[b])
+  }
+
+  prove adds_up(to_parent, after[parent], after[child]) by {
+    laws.by_identity(to_parent, after[child])
+  }
+
+  prove adds_up(cause.statement.relation, after[to], after[from]) by {
+    laws.bridged(cause.relation(), before[cause.start()], before[cause.end()], after[cause.start()])
+    laws.turned_around(cause.statement.relation, after[from], after[to])
+  }
+
+  @to_roots = proof_only(after)
+  @roots = proof_only(@roots.map(root => if root == child { parent } else { root }))
   @nodes[parent].size += @nodes[child].size
   @nodes[child].link = Link { parent, to_parent, cause }
   @next.swap(child, parent)  // This splices the two rings into one.
@@ -86,9 +197,20 @@ pub fn Forest.join(edit self, number: Size, take statement: Statement<Size, R>) 
 // The statement that first connected them is on the way, and splits it into two shorter ways: up to
 // its start, and on from its end. The second waits on a stack, since a way can be very long.
 pub fn Forest.path(self, from: Size, to: Size) -> List<Step<Size, R>> {
+  claim leads(result, from, to)
+  claim every step in result { @has_cause(step) }
+
   var steps = List<Step<Size, R>>(), postponed = List<Leg<R>>()
   var at = from, goal = to
   loop {
+    invariant leads(steps, from, at)
+    invariant every step in steps { @has_cause(step) }
+    invariant every leg in postponed { @has_cause(leg.first) }
+    invariant goal == if postponed.last() is some(leg) { leg.first.start() } else { to }
+    invariant every i, leg in postponed {
+      leg.goal == if i > 0 { postponed[i - 1].first.start() } else { to }
+    }
+
     if at != goal {
       first = @first_connection(at, goal)
       start = first.start()
@@ -110,6 +232,8 @@ type Leg<R: Relation> { first: Step<Size, R>, goal: Size }
 // That's the newest link between them. Links get newer toward the root, so if the older one is
 // always climbed first, the two climbs meet just after it.
 fn Forest.first_connection(self, from: Size, to: Size) -> Step<Size, R> {
+  claim @has_cause(result)
+
   var near = from, far = to
   loop {
     if @is_linked_earlier(near, far) {
@@ -131,4 +255,47 @@ fn Forest.is_linked_earlier(self, node: Size, other: Size) -> Bool {
   link = @nodes[node].link else return false
   other_link = @nodes[other].link else return true
   link.cause.number < other_link.cause.number
+}
+
+// The claims are written in these terms.
+
+pub spec fn Forest.implies(self, from: Int, to: Int, relation: R) -> Bool {
+  0 <= from < @roots.size
+    and 0 <= to < @roots.size
+    and @roots[from] == @roots[to]
+    and adds_up(relation, @to_roots[to], @to_roots[from])
+}
+
+pub spec fn Forest.cause(self, node: Int) -> Step<Size, R>? {
+  if 0 <= node < @nodes.size and @nodes[node].link is some(link) { link.cause } else { none }
+}
+
+// Whether some link was made by this step's statement.
+pub spec fn Forest.has_cause(self, step: Step<Size, R>) -> Bool {
+  any node in 0..@roots.size {
+    @cause(node) is some(cause)
+      and cause.number == step.number
+      and identical(cause.statement, step.statement)
+  }
+}
+
+// The relations to the roots, once the root `child` has a parent.
+spec fn rerooted<R: Relation>(roots: [Size], to_roots: [R], child: Size, to_parent: R) -> [R] {
+  opaque
+
+  require roots.size == to_roots.size
+  claim result.size == roots.size
+  claim every node, root in roots {
+    if root == child {
+      adds_up(to_roots[node], to_parent, result[node])
+    } else {
+      identical(result[node], to_roots[node])
+    }
+  }
+
+  range_list(0, roots.size).map(node => if is_lawful<R>() and roots[node] == child {
+    to_roots[node].then(to_parent)
+  } else {
+    to_roots[node]
+  })
 }

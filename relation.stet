@@ -46,9 +46,17 @@ pub fn broken_law<R: Relation>(a: R, b: R, c: R, value: R.Value) -> Law? {
 pub spec fn is_lawful<R: Relation>() -> Bool {
   opaque
 
-  (every a: R {
-    every b: R { (a == b) == identical(a, b) }
-  })
+  (R.identity() returns _)
+    and (every a: R { a.inverse() returns _ })
+    and (every a: R {
+      every b: R { a.then(b) returns _ }
+    })
+    and (every a: R {
+      every value: R.Value { a.apply(value) returns _ }
+    })
+    and (every a: R {
+      every b: R { (a == b) == identical(a, b) }
+    })
     and (every a: R.Value {
       every b: R.Value { (a == b) == identical(a, b) }
     })
