@@ -93,3 +93,7 @@ pub proof fn bridged<R: Relation>(relation: R, start: R, end: R, new_start: R) {
   cancel(start)
   cancel(relation.then(end))
 }
+
+pub proof fn is_exact<R: Relation>(a: R, b: R) {
+  claim if is_lawful<R>() { (a == b) == identical(a, b) }
+}

@@ -3,9 +3,13 @@
 
 pub module
 
-import ./evidence
+part proofs/offsets
+
+import ./evidence { leads }
 import ./forest { Forest }
-import ./relation { Relation }
+import ./laws { adds_up }
+import ./meaning { Fact, composed, is_accepted, proves_relation }
+import ./relation { Relation, is_lawful }
 import ./relations/offset
 import ./relations/parity
 import ./relations/permutation
@@ -31,12 +35,29 @@ pub type DisjointSets<K: Key + Owned + Copy, R: Relation> {
   anchors: Map<Size, NumberedAnchor<K, R>>,
   // How many relations and anchors have been accepted, which is the next one's number.
   pub readonly statement_count: Size,
+  // Every accepted statement, at its number.
+  accepted: ProofOnly<List<Fact<K, R>>>,
 }
+  claim @accepted.size == @statement_count and @forest.roots.size == @keys.size
+  claim every fact in @accepted {
+    if fact is :relation(statement) { reflects(@keys, @forest, statement) }
+  }
+  claim every node in 0..@keys.size {
+    if @forest.cause(node) is some(step) { cites(@keys, @accepted, step) }
+  }
 
 type NumberedAnchor<K: Owned, R: Relation> { number: Size, anchor: Anchor<K, R> }
 
 pub fn DisjointSets.new() -> DisjointSets<K, R> {
-  DisjointSets { keys: Set(), forest: Forest(), anchors: Map(), statement_count: 0 }
+  claim result.accepted.size == 0
+
+  DisjointSets {
+    keys: Set(),
+    forest: Forest(),
+    anchors: Map(),
+    statement_count: 0,
+    accepted: proof_only([]),
+  }
 }
 
 // States that `relation` takes the value of `from` to the value of `to`, and returns the number by
@@ -44,25 +65,41 @@ pub fn DisjointSets.new() -> DisjointSets<K, R> {
 // nothing.
 pub fn DisjointSets.relate(edit self, from: read K, to: read K, relation: R) -> ignorable Size
     fails Contradiction<K, R> {
+  spec statement = Statement<K, R> { from, to, relation }
+  claim if succeeds {
+    result == old @accepted.size and identical(@accepted, old @accepted + [:relation(statement)])
+  }
+
+  claim if fails { identical(self, old self) }
+
   stated = Statement<K, R> { from, to, relation }
   if @contradiction_of(stated) is some(contradiction) { fail contradiction }
 
   number = @statement_count
-  @statement_count += 1
   (start, end) = (@add_key(from), @add_key(to))
+  prove if @connects(from, to) { @implies(from, to, relation) }
   (start_root, end_root) = (@forest.root(start), @forest.root(end))
   if start_root != end_root {
     root = @forest.join(number, Statement<Size, R> { from: start, to: end, relation })
     former_root = if root == start_root { end_root } else { start_root }
-    if @anchors.swap_remove(former_root) is some(anchor) { @keep_earlier_anchor(root, anchor) }
+    if @anchors.swap_remove(former_root) is some(anchor) {
+      keep_earlier(edit @anchors, root, anchor)
+    }
   }
 
+  @statement_count += 1
+  @accepted = proof_only(@accepted + [:relation(stated)])
   number
 }
 
 fn DisjointSets.contradiction_of(self, stated: Statement<K, R>) -> Contradiction<K, R>? {
+  claim if result is none and @connects(stated.from, stated.to) {
+    @implies(stated.from, stated.to, stated.relation)
+  }
+
   Statement { from, to, relation } = stated
   if @relation(from, to) is some(known) {
+    proof laws.is_exact(known, relation)
     if known == relation { return none }
     return :relation_differs(stated, @explain(from, to) else never)
   }
@@ -84,19 +121,35 @@ pub fn DisjointSets.anchor(edit self, key: read K, value: R.Value) -> ignorable 
   }
 
   number = @statement_count
-  @statement_count += 1
   node = @add_key(key)
-  @keep_earlier_anchor(@forest.root(node), NumberedAnchor { number, anchor })
+  keep_earlier(edit @anchors, @forest.root(node), NumberedAnchor { number, anchor })
+  @statement_count += 1
+  @accepted = proof_only(@accepted + [:anchor(Anchor<K, R> { key, value })])
   number
 }
 
-fn DisjointSets.keep_earlier_anchor(edit self, root: Size, take offered: NumberedAnchor<K, R>) {
-  if @anchors.get(root) is some(kept) and kept.number < offered.number { return }
-  @anchors[root] = offered
+fn keep_earlier<K: Owned, R: Relation>(
+  edit anchors: Map<Size, NumberedAnchor<K, R>>,
+  root: Size,
+  take offered: NumberedAnchor<K, R>,
+) {
+  if anchors.get(root) is some(kept) and kept.number < offered.number { return }
+  anchors[root] = offered
 }
 
 // Returns the key's node, which is made if the key is new.
 fn DisjointSets.add_key(edit self, key: read K) -> Size {
+  claim @keys.position(key) == result
+  claim identical(@accepted, old @accepted) and identical(@anchors, old @anchors)
+  claim every other: K {
+    if (old @keys).position(other) is some(node) { @keys.position(other) == node }
+  }
+
+  claim every other: K { identical(@to_root(other), (old self).to_root(other)) }
+  claim every a: K {
+    every b: K { @connects(a, b) == (old self).connects(a, b) }
+  }
+
   if @keys.position(key) is some(node) { return node }
   @keys.add(key)
   @forest.add()
@@ -106,19 +159,52 @@ fn DisjointSets.add_key(edit self, key: read K) -> Size {
 // The relation that takes the value of `from` to the value of `to`, or none if they aren't
 // connected.
 pub fn DisjointSets.relation(self, from: read K, to: read K) -> R? {
+  // Every chain of accepted statements between the keys gives this answer.
+  claim every chain: Chain<K, R> {
+    if is_lawful<R>() and proves_relation(@accepted, chain, from, to) {
+      identical(result, some(chain.relation))
+    }
+  } by {
+    @follow(chain.steps, from, to)
+    if result is some(known) { @implies_one(from, to, known, chain.relation) }
+  }
+
+  claim (result is not none) == @connects(from, to)
+  claim if result is some(known) { @implies(from, to, known) }
+
+  proof laws.by_identity(@to_root(from), @to_root(from))
   if from == to { return R.identity() }
   @forest.relation(try @keys.position(from), try @keys.position(to))
 }
 
 // The same answer as `relation`, with the statements that prove it.
 pub fn DisjointSets.explain(self, from: read K, to: read K) -> Chain<K, R>? {
+  claim (result is not none) == (@relation(from, to) is not none)
+  claim if result is some(chain) { identical(@relation(from, to), some(chain.relation)) }
+  claim if result is some(chain) and is_lawful<R>() { proves_relation(@accepted, chain, from, to) }
+
   relation = try @relation(from, to)
+  proof {
+    @follow([], from, to)
+    @implies_one(from, to, relation, composed<K, R>([]))
+  }
+
   if from == to { return Chain { from, to, relation, steps: [] } }
   path = @forest.path(@keys.position(from) else never, @keys.position(to) else never)
-  Chain { from, to, relation, steps: path.map(step => @with_keys(step)) }
+  prove every step in path { cites(@keys, @accepted, step) }
+  steps = path.map(step => @with_keys(step))
+  prove every step in steps { is_accepted(@accepted, step) }
+  prove leads(steps, from, to)
+  proof @follow(steps, from, to)
+  proof @implies_one(from, to, relation, composed(steps))
+  Chain { from, to, relation, steps }
 }
 
 fn DisjointSets.with_keys(self, step: Step<Size, R>) -> Step<K, R> {
+  claim if cites(@keys, @accepted, step) { is_accepted(@accepted, result) }
+  claim identical(result.start(), @keys.key_at(step.start()))
+    and identical(result.end(), @keys.key_at(step.end()))
+
   statement = Statement<K, R> {
     from: @keys.key_at(step.statement.from),
     to: @keys.key_at(step.statement.to),
@@ -130,6 +216,8 @@ fn DisjointSets.with_keys(self, step: Step<Size, R>) -> Step<K, R> {
 
 // Whether a chain of accepted statements leads from one key to the other.
 pub fn DisjointSets.is_connected(self, from: read K, to: read K) -> Bool {
+  claim if @relation(from, to) returns known { result == (known is not none) }
+
   if from == to { return true }
   start = @keys.position(from) else return false
   end = @keys.position(to) else return false

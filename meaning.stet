@@ -1,0 +1,33 @@
+// What it takes for evidence to be right. The package's claims are written in these terms, which
+// know only the list of accepted statements, and nothing of how the sets work.
+
+import ./evidence { Anchor, Chain, Statement, Step, leads }
+import ./relation { Relation, is_lawful }
+
+pub spec type Fact<K: Owned, R: Relation> = relation(Statement<K, R>) | anchor(Anchor<K, R>)
+
+pub spec fn is_accepted<K: Owned, R: Relation>(facts: [Fact<K, R>], step: Step<K, R>) -> Bool {
+  facts.get(step.number) is some(:relation(statement)) and identical(statement, step.statement)
+}
+
+// The steps' relations, composed from first to last.
+pub spec fn composed<K: Owned, R: Relation>(steps: [Step<K, R>]) -> R {
+  opaque
+
+  last = steps.last() else return R.identity()
+  composed(steps[..steps.size - 1]).then(last.relation())
+}
+
+// Whether the chain has only accepted statements, leads from `from` to `to`, and adds up.
+pub spec fn proves_relation<K: Owned, R: Relation>(
+  facts: [Fact<K, R>],
+  chain: Chain<K, R>,
+  from: K,
+  to: K,
+) -> Bool {
+  identical(chain.from, from)
+    and identical(chain.to, to)
+    and (every step in chain.steps { is_accepted(facts, step) })
+    and leads(chain.steps, from, to)
+    and identical(chain.relation, composed(chain.steps))
+}
