@@ -5,7 +5,7 @@
 // keeps each link as a record of the statement that made it.
 
 import ./evidence { Statement, Step, leads }
-import ./laws { adds_up }
+import ./laws { adds_up, moved }
 import ./relation { Relation, is_lawful }
 
 type Link<R: Relation> {
@@ -150,6 +150,7 @@ pub fn Forest.join(edit self, number: Size, take statement: Statement<Size, R>) 
     }
   }
 
+  claim @keeps_values_of(old self)
   claim every node in 0..@roots.size {
     identical(@cause(node), (old self).cause(node))
       or (@cause(node) is some(step)
@@ -173,6 +174,16 @@ pub fn Forest.join(edit self, number: Size, take statement: Statement<Size, R>) 
     }
   } by {
     laws.extended(relation, before[a], before[b], to_parent, after[a], after[b])
+  }
+
+  prove every node in 0..@roots.size {
+    every value: R.Value {
+      if @roots[node] == child {
+        identical(moved(after[node], value), moved(to_parent, moved(before[node], value)))
+      }
+    }
+  } by {
+    laws.carried(before[node], to_parent, after[node], value)
   }
 
   prove adds_up(to_parent, after[parent], after[child]) by {
@@ -264,6 +275,26 @@ pub spec fn Forest.implies(self, from: Int, to: Int, relation: R) -> Bool {
     and 0 <= to < @roots.size
     and @roots[from] == @roots[to]
     and adds_up(relation, @to_roots[to], @to_roots[from])
+}
+
+// Whether two nodes are in one tree, and these values of theirs give its root the same value.
+pub spec fn Forest.agrees(self, a: Int, a_value: R.Value, b: Int, b_value: R.Value) -> Bool {
+  0 <= a < @roots.size
+    and 0 <= b < @roots.size
+    and @roots[a] == @roots[b]
+    and identical(moved(@to_roots[a], a_value), moved(@to_roots[b], b_value))
+}
+
+pub spec fn Forest.keeps_values_of(self, before: Forest<R>) -> Bool {
+  @roots.size == before.roots.size and every a in 0..@roots.size {
+    every b in 0..@roots.size {
+      every a_value: R.Value {
+        every b_value: R.Value {
+          if before.agrees(a, a_value, b, b_value) { @agrees(a, a_value, b, b_value) }
+        }
+      }
+    }
+  }
 }
 
 pub spec fn Forest.cause(self, node: Int) -> Step<Size, R>? {

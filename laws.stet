@@ -97,3 +97,32 @@ pub proof fn bridged<R: Relation>(relation: R, start: R, end: R, new_start: R) {
 pub proof fn is_exact<R: Relation>(a: R, b: R) {
   claim if is_lawful<R>() { (a == b) == identical(a, b) }
 }
+
+// What `apply` gives, hidden from the proofs as `then` is by `adds_up`.
+pub spec fn moved<R: Relation>(relation: R, value: R.Value) -> R.Value {
+  opaque
+
+  if is_lawful<R>() { relation.apply(value) } else { value }
+}
+
+pub proof fn applied<R: Relation>(relation: R, value: R.Value) {
+  claim if is_lawful<R>() { identical(moved(relation, value), relation.apply(value)) }
+}
+
+pub proof fn carried<R: Relation>(first: R, rest: R, whole: R, value: R.Value) {
+  claim if adds_up(first, rest, whole) {
+    identical(moved(whole, value), moved(rest, moved(first, value)))
+  }
+}
+
+// A relation keeps different values apart, and so does `==`.
+pub proof fn kept_apart<R: Relation>(relation: R, a: R.Value, b: R.Value) {
+  claim identical(moved(relation, a), moved(relation, b)) == identical(a, b)
+  claim if is_lawful<R>() { (a == b) == identical(a, b) }
+
+  if is_lawful<R>() {
+    cancel(relation)
+    carried(relation, relation.inverse(), R.identity(), a)
+    carried(relation, relation.inverse(), R.identity(), b)
+  }
+}

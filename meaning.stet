@@ -1,7 +1,7 @@
 // What it takes for evidence to be right. The package's claims are written in these terms, which
 // know only the list of accepted statements, and nothing of how the sets work.
 
-import ./evidence { Anchor, Chain, Statement, Step, leads }
+import ./evidence { Anchor, Chain, Derivation, Statement, Step, leads }
 import ./relation { Relation, is_lawful }
 
 pub spec type Fact<K: Owned, R: Relation> = relation(Statement<K, R>) | anchor(Anchor<K, R>)
@@ -30,4 +30,16 @@ pub spec fn proves_relation<K: Owned, R: Relation>(
     and (every step in chain.steps { is_accepted(facts, step) })
     and leads(chain.steps, from, to)
     and identical(chain.relation, composed(chain.steps))
+}
+
+// Whether the derivation starts at an accepted anchor, and carries its value to `key`.
+pub spec fn proves_value<K: Owned, R: Relation>(
+  facts: [Fact<K, R>],
+  derivation: Derivation<K, R>,
+  key: K,
+) -> Bool {
+  facts.get(derivation.anchor_number) is some(:anchor(anchor))
+    and identical(anchor, derivation.anchor)
+    and proves_relation(facts, derivation.chain, anchor.key, key)
+    and identical(derivation.value, derivation.chain.relation.apply(anchor.value))
 }

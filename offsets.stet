@@ -7,8 +7,8 @@ part proofs/offsets
 
 import ./evidence { leads }
 import ./forest { Forest }
-import ./laws { adds_up }
-import ./meaning { Fact, composed, is_accepted, proves_relation }
+import ./laws { adds_up, moved }
+import ./meaning { Fact, composed, is_accepted, proves_relation, proves_value }
 import ./relation { Relation, is_lawful }
 import ./relations/offset
 import ./relations/parity
@@ -45,6 +45,15 @@ pub type DisjointSets<K: Key + Owned + Copy, R: Relation> {
   claim every node in 0..@keys.size {
     if @forest.cause(node) is some(step) { cites(@keys, @accepted, step) }
   }
+  claim every fact in @accepted {
+    if fact is :anchor(anchor) { gives(@keys, @forest, @anchors, anchor.key, anchor.value) }
+  }
+  claim every root, kept in @anchors {
+    @keys.position(kept.anchor.key) is some(node)
+      and @forest.roots[node] == root
+      and @accepted.get(kept.number) is some(:anchor(anchor))
+      and identical(anchor, kept.anchor)
+  }
 
 type NumberedAnchor<K: Owned, R: Relation> { number: Size, anchor: Anchor<K, R> }
 
@@ -75,27 +84,77 @@ pub fn DisjointSets.relate(edit self, from: read K, to: read K, relation: R) -> 
   stated = Statement<K, R> { from, to, relation }
   if @contradiction_of(stated) is some(contradiction) { fail contradiction }
 
-  number = @statement_count
   (start, end) = (@add_key(from), @add_key(to))
-  prove if @connects(from, to) { @implies(from, to, relation) }
+  @accept(stated, start, end)
+  @statement_count - 1
+}
+
+// Records a statement that contradicts nothing. `start` and `end` are the nodes of its keys.
+fn DisjointSets.accept(edit self, statement: Statement<K, R>, start: Size, end: Size) {
+  proved require @keys.position(statement.from) == start and @keys.position(statement.to) == end
+  proved require @allows(statement)
+  claim identical(@accepted, old @accepted + [:relation(statement)])
+
   (start_root, end_root) = (@forest.root(start), @forest.root(end))
   if start_root != end_root {
-    root = @forest.join(number, Statement<Size, R> { from: start, to: end, relation })
-    former_root = if root == start_root { end_root } else { start_root }
-    if @anchors.swap_remove(former_root) is some(anchor) {
-      keep_earlier(edit @anchors, root, anchor)
+    spec (forest, anchors) = (@forest, @anchors)
+    root = @forest.join(@statement_count, Statement<Size, R> {
+      from: start,
+      to: end,
+      relation: statement.relation,
+    })
+
+    prove every from_value: R.Value {
+      every to_value: R.Value {
+        if is_lawful<R>() and (old self).fits(statement, from_value, to_value) {
+          agree(@keys, @forest, anchors[start_root], anchors[end_root])
+        }
+      }
+    } by {
+      (old self).anchors_meet(@forest, statement, start, end, from_value, to_value)
+    }
+
+    prove if anchors.has(start_root) and anchors.has(end_root) {
+      agree(@keys, @forest, anchors[start_root], anchors[end_root])
+    }
+
+    merge_anchors(edit @anchors, root, if root == start_root { end_root } else { start_root })
+    prove every key: K {
+      every value: R.Value {
+        if gives(@keys, forest, anchors, key, value) { gives(@keys, @forest, @anchors, key, value) }
+      }
+    } by {
+      keeps_value(@keys, forest, @forest, anchors, @anchors, key, value)
     }
   }
 
   @statement_count += 1
-  @accepted = proof_only(@accepted + [:relation(stated)])
-  number
+  @accepted = proof_only(@accepted + [:relation(statement)])
+}
+
+// Leaves the earlier anchor of two joined groups at their root.
+fn merge_anchors<K: Owned, R: Relation>(
+  edit anchors: Map<Size, NumberedAnchor<K, R>>,
+  root: Size,
+  former_root: Size,
+) {
+  require root != former_root
+  claim every other: Size {
+    other == root or other == former_root or identical(anchors.get(other), (old anchors).get(other))
+  }
+
+  claim not anchors.has(former_root)
+  claim anchors.has(root) == ((old anchors).has(root) or (old anchors).has(former_root))
+  claim identical(anchors.get(root), (old anchors).get(root))
+    or identical(anchors.get(root), (old anchors).get(former_root))
+
+  moving = anchors.swap_remove(former_root) else return
+  if anchors.get(root) is some(kept) and kept.number < moving.number { return }
+  anchors[root] = moving
 }
 
 fn DisjointSets.contradiction_of(self, stated: Statement<K, R>) -> Contradiction<K, R>? {
-  claim if result is none and @connects(stated.from, stated.to) {
-    @implies(stated.from, stated.to, stated.relation)
-  }
+  claim if result is none { @allows(stated) }
 
   Statement { from, to, relation } = stated
   if @relation(from, to) is some(known) {
@@ -107,7 +166,11 @@ fn DisjointSets.contradiction_of(self, stated: Statement<K, R>) -> Contradiction
   // A group that has no anchor can be joined to any other.
   from_value = try @value(from)
   to_value = try @value(to)
-  if relation.apply(from_value) == to_value { return none }
+  proof laws.applied(relation, from_value)
+  carried = relation.apply(from_value)
+  proof laws.kept_apart(relation, carried, to_value)
+  prove if is_lawful<R>() and carried == to_value { @fits(stated, from_value, to_value) }
+  if carried == to_value { return none }
   :anchors_disagree(stated, @explain_value(from) else never, @explain_value(to) else never)
 }
 
@@ -115,26 +178,26 @@ fn DisjointSets.contradiction_of(self, stated: Statement<K, R>) -> Contradiction
 // derivations will cite that. If the key has another value, it fails and changes nothing.
 pub fn DisjointSets.anchor(edit self, key: read K, value: R.Value) -> ignorable Size
     fails Contradiction<K, R> {
+  spec stated = Anchor<K, R> { key, value }
+  claim if succeeds {
+    result == old @accepted.size and identical(@accepted, old @accepted + [:anchor(stated)])
+  }
+
+  claim if fails { identical(self, old self) }
+
   anchor = Anchor<K, R> { key, value }
-  if @value(key) is some(known) and known != value {
-    fail :value_differs(anchor, @explain_value(key) else never)
+  if @value(key) is some(known) {
+    proof laws.kept_apart(@to_root(key), known, value)
+    if known != value { fail :value_differs(anchor, @explain_value(key) else never) }
   }
 
   number = @statement_count
   node = @add_key(key)
-  keep_earlier(edit @anchors, @forest.root(node), NumberedAnchor { number, anchor })
+  root = @forest.root(node)
+  if not @anchors.has(root) { @anchors[root] = NumberedAnchor { number, anchor } }
   @statement_count += 1
-  @accepted = proof_only(@accepted + [:anchor(Anchor<K, R> { key, value })])
+  @accepted = proof_only(@accepted + [:anchor(stated)])
   number
-}
-
-fn keep_earlier<K: Owned, R: Relation>(
-  edit anchors: Map<Size, NumberedAnchor<K, R>>,
-  root: Size,
-  take offered: NumberedAnchor<K, R>,
-) {
-  if anchors.get(root) is some(kept) and kept.number < offered.number { return }
-  anchors[root] = offered
 }
 
 // Returns the key's node, which is made if the key is new.
@@ -148,6 +211,13 @@ fn DisjointSets.add_key(edit self, key: read K) -> Size {
   claim every other: K { identical(@to_root(other), (old self).to_root(other)) }
   claim every a: K {
     every b: K { @connects(a, b) == (old self).connects(a, b) }
+  }
+
+  claim every other: K { @is_anchored(other) == (old self).is_anchored(other) }
+  claim every other: K {
+    every value: R.Value {
+      if (old self).has_value(other, value) { @has_value(other, value) }
+    }
   }
 
   if @keys.position(key) is some(node) { return node }
@@ -243,13 +313,33 @@ pub fn DisjointSets.groups(self) -> List<List<K>> {
 
 // The key's value, or none if its group has no anchor.
 pub fn DisjointSets.value(self, key: read K) -> R.Value? {
+  // Every derivation from accepted statements gives this answer.
+  claim every derivation: Derivation<K, R> {
+    if is_lawful<R>() and proves_value(@accepted, derivation, key) {
+      identical(result, some(derivation.value))
+    }
+  } by {
+    @derive(derivation, key)
+    if result is some(known) { @has_one_value(key, known, derivation.value) }
+  }
+
+  claim (result is not none) == @is_anchored(key)
+  claim if result is some(known) { @has_value(key, known) }
+
   anchor = (try @anchor_of(key)).anchor
-  (@relation(anchor.key, key) else never).apply(anchor.value)
+  relation = @relation(anchor.key, key) else never
+  proof @carry(anchor.key, key, relation, anchor.value)
+  relation.apply(anchor.value)
 }
 
 // The same answer as `value`, with the statements that prove it. They start from the earliest
 // anchor in the key's group.
 pub fn DisjointSets.explain_value(self, key: read K) -> Derivation<K, R>? {
+  claim if @value(key) returns known { (result is not none) == (known is not none) }
+  claim if result is some(derivation) and is_lawful<R>() {
+    proves_value(@accepted, derivation, key)
+  }
+
   NumberedAnchor { number, anchor } = try @anchor_of(key)
   chain = @explain(anchor.key, key) else never
   Derivation { anchor_number: number, anchor, value: chain.relation.apply(anchor.value), chain }

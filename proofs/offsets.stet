@@ -87,3 +87,145 @@ proof fn DisjointSets.implies_one(self, from: K, to: K, a: R, b: R) {
   laws.solved(a, @to_root(from), @to_root(to))
   laws.solved(b, @to_root(from), @to_root(to))
 }
+
+// Whether the anchor of the key's group gives it this value.
+spec fn gives<K: Key + Owned, R: Relation>(
+  keys: Set<K>,
+  forest: Forest<R>,
+  anchors: Map<Size, NumberedAnchor<K, R>>,
+  key: K,
+  value: R.Value,
+) -> Bool {
+  keys.position(key) is some(node)
+    and forest.roots.get(node) is some(root)
+    and anchors.get(root) is some(kept)
+    and keys.position(kept.anchor.key) is some(anchored)
+    and if is_lawful<R>() { forest.agrees(node, value, anchored, kept.anchor.value) }
+}
+
+spec fn DisjointSets.has_value(self, key: K, value: R.Value) -> Bool {
+  gives(@keys, @forest, @anchors, key, value)
+}
+
+spec fn DisjointSets.is_anchored(self, key: K) -> Bool {
+  @keys.position(key) is some(node) and @anchors.has(@forest.roots[node])
+}
+
+// A relation that the forest implies takes one key's value to the other's.
+proof fn DisjointSets.carry(self, from: K, to: K, relation: R, value: R.Value) {
+  claim if is_lawful<R>() and @implies(from, to, relation) and @has_value(from, value) {
+    @has_value(to, relation.apply(value))
+  }
+
+  laws.applied(relation, value)
+  laws.carried(relation, @to_root(to), @to_root(from), value)
+}
+
+proof fn DisjointSets.has_one_value(self, key: K, a: R.Value, b: R.Value) {
+  claim if is_lawful<R>() and @has_value(key, a) and @has_value(key, b) { identical(a, b) }
+
+  laws.kept_apart(@to_root(key), a, b)
+}
+
+// The sets agree with any derivation from accepted statements.
+proof fn DisjointSets.derive(self, derivation: Derivation<K, R>, key: K) {
+  claim if is_lawful<R>() and proves_value(@accepted, derivation, key) {
+    @has_value(key, derivation.value)
+  }
+
+  @follow(derivation.chain.steps, derivation.anchor.key, key)
+  @carry(derivation.anchor.key, key, derivation.chain.relation, derivation.anchor.value)
+}
+
+// Whether the statement's keys have these values, and it takes the one to the other.
+spec fn DisjointSets.fits(
+  self,
+  statement: Statement<K, R>,
+  from_value: R.Value,
+  to_value: R.Value,
+) -> Bool {
+  opaque
+
+  @has_value(statement.from, from_value)
+    and @has_value(statement.to, to_value)
+    and identical(moved(statement.relation, from_value), to_value)
+}
+
+// Whether a statement can be accepted.
+spec fn DisjointSets.allows(self, statement: Statement<K, R>) -> Bool {
+  Statement { from, to, relation } = statement
+  if @connects(from, to) { return @implies(from, to, relation) }
+  if not (is_lawful<R>() and @is_anchored(from) and @is_anchored(to)) { return true }
+  any from_value: R.Value {
+    any to_value: R.Value { @fits(statement, from_value, to_value) }
+  }
+}
+
+spec fn agree<K: Key + Owned, R: Relation>(
+  keys: Set<K>,
+  forest: Forest<R>,
+  a: NumberedAnchor<K, R>,
+  b: NumberedAnchor<K, R>,
+) -> Bool {
+  keys.position(a.anchor.key) is some(a_node)
+    and keys.position(b.anchor.key) is some(b_node)
+    and if is_lawful<R>() {
+      forest.agrees(a_node, a.anchor.value, b_node, b.anchor.value)
+    }
+}
+
+// Once a statement that fits has joined two groups, their anchors agree.
+proof fn DisjointSets.anchors_meet(
+  self,
+  joined: Forest<R>,
+  statement: Statement<K, R>,
+  start: Size,
+  end: Size,
+  from_value: R.Value,
+  to_value: R.Value,
+) {
+  require @keys.position(statement.from) == start and @keys.position(statement.to) == end
+  require joined.keeps_values_of(@forest) and joined.implies(start, end, statement.relation)
+  claim if is_lawful<R>() and @fits(statement, from_value, to_value) {
+    agree(@keys, joined, @anchors[@forest.roots[start]], @anchors[@forest.roots[end]])
+  }
+
+  if is_lawful<R>() and @fits(statement, from_value, to_value) {
+    unfold @fits(statement, from_value, to_value)
+    (first, second) = (@anchors[@forest.roots[start]].anchor, @anchors[@forest.roots[end]].anchor)
+    prove joined.agrees(start, from_value, @keys.position(first.key) else never, first.value)
+    prove joined.agrees(end, to_value, @keys.position(second.key) else never, second.value)
+    laws.carried(statement.relation, joined.to_roots[end], joined.to_roots[start], from_value)
+  }
+}
+
+// A key keeps its value if it still agrees with its former anchor, and that agrees with its new
+// one.
+proof fn keeps_value<K: Key + Owned, R: Relation>(
+  keys: Set<K>,
+  before: Forest<R>,
+  after: Forest<R>,
+  anchors_before: Map<Size, NumberedAnchor<K, R>>,
+  anchors_after: Map<Size, NumberedAnchor<K, R>>,
+  key: K,
+  value: R.Value,
+) {
+  require after.keeps_values_of(before)
+  require every node, root in before.roots {
+    if anchors_before.get(root) is some(former) {
+      anchors_after.get(after.roots[node]) is some(kept) and agree(keys, after, former, kept)
+    }
+  }
+
+  claim if gives(keys, before, anchors_before, key, value) {
+    gives(keys, after, anchors_after, key, value)
+  }
+
+  if is_lawful<R>() and gives(keys, before, anchors_before, key, value) {
+    node = keys.position(key) else never
+    former = anchors_before[before.roots[node]].anchor
+    anchored = keys.position(former.key) else never
+    prove before.agrees(node, value, anchored, former.value)
+    prove after.agrees(node, value, anchored, former.value)
+  }
+}
