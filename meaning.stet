@@ -1,7 +1,7 @@
 // What it takes for evidence to be right. The package's claims are written in these terms, which
 // know only the list of accepted statements, and nothing of how the sets work.
 
-import ./evidence { Anchor, Chain, Derivation, Statement, Step, leads }
+import ./evidence { Anchor, Chain, Contradiction, Derivation, Statement, Step, leads }
 import ./relation { Relation, is_lawful }
 
 pub spec type Fact<K: Owned, R: Relation> = relation(Statement<K, R>) | anchor(Anchor<K, R>)
@@ -42,4 +42,24 @@ pub spec fn proves_value<K: Owned, R: Relation>(
     and identical(anchor, derivation.anchor)
     and proves_relation(facts, derivation.chain, anchor.key, key)
     and identical(derivation.value, derivation.chain.relation.apply(anchor.value))
+}
+
+// Whether the contradiction is about this statement, and proves that it can't be true.
+pub spec fn refutes<K: Owned, R: Relation>(
+  facts: [Fact<K, R>],
+  contradiction: Contradiction<K, R>,
+  refused: Fact<K, R>,
+) -> Bool {
+  match contradiction {
+    :relation_differs(stated, known) => identical(refused, :relation(stated))
+      and proves_relation(facts, known, stated.from, stated.to)
+      and not identical(known.relation, stated.relation)
+    :anchors_disagree(stated, from, to) => identical(refused, :relation(stated))
+      and proves_value(facts, from, stated.from)
+      and proves_value(facts, to, stated.to)
+      and not identical(stated.relation.apply(from.value), to.value)
+    :value_differs(stated, known) => identical(refused, :anchor(stated))
+      and proves_value(facts, known, stated.key)
+      and not identical(known.value, stated.value)
+  }
 }

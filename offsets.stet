@@ -8,7 +8,7 @@ part proofs/offsets
 import ./evidence { leads }
 import ./forest { Forest }
 import ./laws { adds_up, moved }
-import ./meaning { Fact, composed, is_accepted, proves_relation, proves_value }
+import ./meaning { Fact, composed, is_accepted, proves_relation, proves_value, refutes }
 import ./relation { Relation, is_lawful }
 import ./relations/offset
 import ./relations/parity
@@ -80,6 +80,9 @@ pub fn DisjointSets.relate(edit self, from: read K, to: read K, relation: R) -> 
   }
 
   claim if fails { identical(self, old self) }
+  claim if fails contradiction and is_lawful<R>() {
+    refutes(@accepted, contradiction, :relation(statement))
+  }
 
   stated = Statement<K, R> { from, to, relation }
   if @contradiction_of(stated) is some(contradiction) { fail contradiction }
@@ -155,6 +158,9 @@ fn merge_anchors<K: Owned, R: Relation>(
 
 fn DisjointSets.contradiction_of(self, stated: Statement<K, R>) -> Contradiction<K, R>? {
   claim if result is none { @allows(stated) }
+  claim if result is some(contradiction) and is_lawful<R>() {
+    refutes(@accepted, contradiction, :relation(stated))
+  }
 
   Statement { from, to, relation } = stated
   if @relation(from, to) is some(known) {
@@ -184,6 +190,9 @@ pub fn DisjointSets.anchor(edit self, key: read K, value: R.Value) -> ignorable 
   }
 
   claim if fails { identical(self, old self) }
+  claim if fails contradiction and is_lawful<R>() {
+    refutes(@accepted, contradiction, :anchor(stated))
+  }
 
   anchor = Anchor<K, R> { key, value }
   if @value(key) is some(known) {
@@ -229,6 +238,20 @@ fn DisjointSets.add_key(edit self, key: read K) -> Size {
 // The relation that takes the value of `from` to the value of `to`, or none if they aren't
 // connected.
 pub fn DisjointSets.relation(self, from: read K, to: read K) -> R? {
+  // What was accepted stays true.
+  claim every fact in @accepted {
+    if is_lawful<R>()
+        and fact is :relation(statement)
+        and statement.from == from
+        and statement.to == to {
+      identical(result, some(statement.relation))
+    }
+  } by {
+    if result is some(known) and fact is :relation(statement) {
+      @implies_one(from, to, known, statement.relation)
+    }
+  }
+
   // Every chain of accepted statements between the keys gives this answer.
   claim every chain: Chain<K, R> {
     if is_lawful<R>() and proves_relation(@accepted, chain, from, to) {
@@ -313,6 +336,17 @@ pub fn DisjointSets.groups(self) -> List<List<K>> {
 
 // The key's value, or none if its group has no anchor.
 pub fn DisjointSets.value(self, key: read K) -> R.Value? {
+  // An accepted anchor stays true.
+  claim every fact in @accepted {
+    if is_lawful<R>() and fact is :anchor(anchor) and anchor.key == key {
+      identical(result, some(anchor.value))
+    }
+  } by {
+    if result is some(known) and fact is :anchor(anchor) {
+      @has_one_value(key, known, anchor.value)
+    }
+  }
+
   // Every derivation from accepted statements gives this answer.
   claim every derivation: Derivation<K, R> {
     if is_lawful<R>() and proves_value(@accepted, derivation, key) {
@@ -335,7 +369,7 @@ pub fn DisjointSets.value(self, key: read K) -> R.Value? {
 // The same answer as `value`, with the statements that prove it. They start from the earliest
 // anchor in the key's group.
 pub fn DisjointSets.explain_value(self, key: read K) -> Derivation<K, R>? {
-  claim if @value(key) returns known { (result is not none) == (known is not none) }
+  claim if @value(key) returns known { identical(result?.value, known) }
   claim if result is some(derivation) and is_lawful<R>() {
     proves_value(@accepted, derivation, key)
   }
