@@ -93,9 +93,7 @@ fn Forest.to_root(self, node: Size) -> R {
   claim if is_lawful<R>() { identical(result, @to_roots[node]) }
 
   var at = node, total = R.identity()
-  proof laws.by_identity(@to_roots[node], @to_roots[node])
   while @nodes[at].link is some(link) {
-    invariant at < @nodes.size
     invariant adds_up(total, @to_roots[at], @to_roots[node])
 
     proof laws.in_a_row(
@@ -109,7 +107,6 @@ fn Forest.to_root(self, node: Size) -> R {
     at = link.parent
   }
 
-  proof laws.by_identity(total, @to_roots[node])
   total
 }
 
@@ -186,9 +183,7 @@ pub fn Forest.join(edit self, number: Size, take statement: Statement<Size, R>) 
     laws.carried(before[node], to_parent, after[node], value)
   }
 
-  prove adds_up(to_parent, after[parent], after[child]) by {
-    laws.by_identity(to_parent, after[child])
-  }
+  prove adds_up(to_parent, after[parent], after[child])
 
   prove adds_up(cause.statement.relation, after[to], after[from]) by {
     laws.bridged(cause.relation(), before[cause.start()], before[cause.end()], after[cause.start()])
@@ -214,8 +209,8 @@ pub fn Forest.path(self, from: Size, to: Size) -> List<Step<Size, R>> {
   var steps = List<Step<Size, R>>(), postponed = List<Leg<R>>()
   var at = from, goal = to
   loop {
+    // The steps so far lead to `at`, and each postponed leg starts where the one above it will end.
     invariant leads(steps, from, at)
-    invariant every step in steps { @has_cause(step) }
     invariant every leg in postponed { @has_cause(leg.first) }
     invariant goal == if postponed.last() is some(leg) { leg.first.start() } else { to }
     invariant every i, leg in postponed {

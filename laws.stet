@@ -2,8 +2,8 @@
 
 import ./relation { Relation, is_lawful }
 
-// Whether going by `first` and then by `rest` is the same as going by `whole`. The proofs of the
-// forest only use this through the lemmas below, so they're the same for every type of relation.
+// Whether going by `first` and then by `rest` is the same as going by `whole`. It's opaque so that
+// the other proofs use the lemmas below, and don't get lost in some type's own arithmetic.
 pub spec fn adds_up<R: Relation>(first: R, rest: R, whole: R) -> Bool {
   opaque
 
@@ -23,12 +23,7 @@ proof fn cancel<R: Relation>(a: R) {
   }
 }
 
-pub proof fn by_identity<R: Relation>(a: R, b: R) {
-  claim if is_lawful<R>() { adds_up(R.identity(), a, b) == identical(a, b) }
-  claim if is_lawful<R>() { adds_up(a, R.identity(), b) == identical(a, b) }
-
-  cancel(a)
-}
+pub proof fn by_identity<R: Relation>(a: R) { claim adds_up(R.identity(), a, a) }
 
 // Two relations in a row do what their composition does.
 pub proof fn in_a_row<R: Relation>(first: R, second: R, start: R, middle: R, end: R) {
@@ -44,11 +39,7 @@ pub proof fn turned_around<R: Relation>(relation: R, start: R, end: R) {
     adds_up(relation, end, start) == adds_up(relation.inverse(), start, end)
   }
 
-  regroup(relation.inverse(), relation, end)
-  regroup(relation, relation.inverse(), start)
   cancel(relation)
-  cancel(start)
-  cancel(end)
 }
 
 // Exactly one relation makes up the difference between two others.
@@ -58,9 +49,6 @@ pub proof fn solved<R: Relation>(relation: R, start: R, end: R) {
   }
 
   regroup(start, end.inverse(), end)
-  regroup(relation, end, end.inverse())
-  cancel(start)
-  cancel(end)
   cancel(relation)
 }
 
@@ -78,8 +66,6 @@ pub proof fn extended<R: Relation>(
       and adds_up(end, more, new_end) {
     adds_up(relation, new_end, new_start)
   }
-
-  regroup(relation, end, more)
 }
 
 // The link between two roots that gives two of their nodes the stated relation.
@@ -91,11 +77,6 @@ pub proof fn bridged<R: Relation>(relation: R, start: R, end: R, new_start: R) {
   regroup(start.inverse(), relation, end)
   regroup(start, start.inverse(), relation.then(end))
   cancel(start)
-  cancel(relation.then(end))
-}
-
-pub proof fn is_exact<R: Relation>(a: R, b: R) {
-  claim if is_lawful<R>() { (a == b) == identical(a, b) }
 }
 
 // What `apply` gives, hidden from the proofs as `then` is by `adds_up`.
@@ -120,9 +101,5 @@ pub proof fn kept_apart<R: Relation>(relation: R, a: R.Value, b: R.Value) {
   claim identical(moved(relation, a), moved(relation, b)) == identical(a, b)
   claim if is_lawful<R>() { (a == b) == identical(a, b) }
 
-  if is_lawful<R>() {
-    cancel(relation)
-    carried(relation, relation.inverse(), R.identity(), a)
-    carried(relation, relation.inverse(), R.identity(), b)
-  }
+  if is_lawful<R>() { carried(relation, relation.inverse(), R.identity(), b) }
 }

@@ -39,12 +39,14 @@ pub type DisjointSets<K: Key + Owned + Copy, R: Relation> {
   accepted: ProofOnly<List<Fact<K, R>>>,
 }
   claim @accepted.size == @statement_count and @forest.roots.size == @keys.size
+  // The forest implies each accepted relation, and each of its links was made by one.
   claim every fact in @accepted {
     if fact is :relation(statement) { reflects(@keys, @forest, statement) }
   }
   claim every node in 0..@keys.size {
     if @forest.cause(node) is some(step) { cites(@keys, @accepted, step) }
   }
+  // Each accepted anchor agrees with the one that its group keeps, which was accepted too.
   claim every fact in @accepted {
     if fact is :anchor(anchor) { gives(@keys, @forest, @anchors, anchor.key, anchor.value) }
   }
@@ -164,7 +166,6 @@ fn DisjointSets.contradiction_of(self, stated: Statement<K, R>) -> Contradiction
 
   Statement { from, to, relation } = stated
   if @relation(from, to) is some(known) {
-    proof laws.is_exact(known, relation)
     if known == relation { return none }
     return :relation_differs(stated, @explain(from, to) else never)
   }
@@ -174,7 +175,6 @@ fn DisjointSets.contradiction_of(self, stated: Statement<K, R>) -> Contradiction
   to_value = try @value(to)
   proof laws.applied(relation, from_value)
   carried = relation.apply(from_value)
-  proof laws.kept_apart(relation, carried, to_value)
   prove if is_lawful<R>() and carried == to_value { @fits(stated, from_value, to_value) }
   if carried == to_value { return none }
   :anchors_disagree(stated, @explain_value(from) else never, @explain_value(to) else never)
@@ -265,7 +265,7 @@ pub fn DisjointSets.relation(self, from: read K, to: read K) -> R? {
   claim (result is not none) == @connects(from, to)
   claim if result is some(known) { @implies(from, to, known) }
 
-  proof laws.by_identity(@to_root(from), @to_root(from))
+  proof laws.by_identity(@to_root(from))
   if from == to { return R.identity() }
   @forest.relation(try @keys.position(from), try @keys.position(to))
 }
@@ -277,17 +277,12 @@ pub fn DisjointSets.explain(self, from: read K, to: read K) -> Chain<K, R>? {
   claim if result is some(chain) and is_lawful<R>() { proves_relation(@accepted, chain, from, to) }
 
   relation = try @relation(from, to)
-  proof {
-    @follow([], from, to)
-    @implies_one(from, to, relation, composed<K, R>([]))
-  }
 
   if from == to { return Chain { from, to, relation, steps: [] } }
   path = @forest.path(@keys.position(from) else never, @keys.position(to) else never)
   prove every step in path { cites(@keys, @accepted, step) }
   steps = path.map(step => @with_keys(step))
   prove every step in steps { is_accepted(@accepted, step) }
-  prove leads(steps, from, to)
   proof @follow(steps, from, to)
   proof @implies_one(from, to, relation, composed(steps))
   Chain { from, to, relation, steps }

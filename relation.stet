@@ -40,9 +40,9 @@ pub fn broken_law<R: Relation>(a: R, b: R, c: R, value: R.Value) -> Law? {
   none
 }
 
-// Whether a type keeps the laws for all of its values, and `==` tells apart any two that differ.
-// The package's claims are made for such types. That's a condition, and not a claim on the trait,
-// so that nobody has to prove the laws in order to use the package.
+// Whether a type's functions always return and keep the laws, and `==` tells apart any two values
+// that differ. The package's claims are made for such types. That's a condition, and not a claim on
+// the trait, so that nobody has to prove the laws in order to use the package.
 pub spec fn is_lawful<R: Relation>() -> Bool {
   opaque
 

@@ -54,19 +54,14 @@ proof fn DisjointSets.follow(self, steps: [Step<K, R>], from: K, to: K) {
   if is_lawful<R>()
       and leads(steps, from, to)
       and every step in steps { is_accepted(@accepted, step) } {
-    unfold composed(steps)
     if steps.last() is some(last) {
       earlier = steps[..steps.size - 1]
-      prove leads(earlier, from, last.start())
       @follow(earlier, from, last.start())
-      prove is_accepted(@accepted, last)
-      prove reflects(@keys, @forest, last.statement)
       laws.turned_around(
         last.statement.relation,
         @to_root(last.statement.from),
         @to_root(last.statement.to),
       )
-      prove @implies(last.start(), to, last.relation())
       laws.in_a_row(
         composed(earlier),
         last.relation(),
@@ -74,8 +69,6 @@ proof fn DisjointSets.follow(self, steps: [Step<K, R>], from: K, to: K) {
         @to_root(last.start()),
         @to_root(to),
       )
-    } else {
-      laws.by_identity(@to_root(from), @to_root(from))
     }
   }
 }
@@ -84,6 +77,7 @@ proof fn DisjointSets.follow(self, steps: [Step<K, R>], from: K, to: K) {
 proof fn DisjointSets.implies_one(self, from: K, to: K, a: R, b: R) {
   claim if is_lawful<R>() and @implies(from, to, a) and @implies(from, to, b) { identical(a, b) }
 
+  // Each of them is the one solution of the same equation.
   laws.solved(a, @to_root(from), @to_root(to))
   laws.solved(b, @to_root(from), @to_root(to))
 }
@@ -219,13 +213,5 @@ proof fn keeps_value<K: Key + Owned, R: Relation>(
 
   claim if gives(keys, before, anchors_before, key, value) {
     gives(keys, after, anchors_after, key, value)
-  }
-
-  if is_lawful<R>() and gives(keys, before, anchors_before, key, value) {
-    node = keys.position(key) else never
-    former = anchors_before[before.roots[node]].anchor
-    anchored = keys.position(former.key) else never
-    prove before.agrees(node, value, anchored, former.value)
-    prove after.agrees(node, value, anchored, former.value)
   }
 }
