@@ -130,7 +130,7 @@ pub fn Forest.join(edit self, number: Size, take statement: Statement<Size, R>) 
   spec from = (old statement).from
   spec to = (old statement).to
   require statement.from < @nodes.size and statement.to < @nodes.size
-  proved require @roots[statement.from] != @roots[statement.to]
+
   claim @roots.size == old @roots.size
   claim result == (old @roots)[from] or result == (old @roots)[to]
   claim every node, root in old @roots {
@@ -158,6 +158,11 @@ pub fn Forest.join(edit self, number: Size, take statement: Statement<Size, R>) 
   is_reversed = @nodes[@root(statement.from)].size > @nodes[@root(statement.to)].size
   cause = Step { number, statement, is_reversed }
   (child, parent) = (@root(cause.start()), @root(cause.end()))
+
+  // This isn't a `proved require`, which would make each importer's release prove the package again
+  // for their own relation, and fail if it couldn't.
+  if child == parent { panic("only different trees are joined") }
+
   to_parent = @to_root(cause.start()).inverse().then(cause.relation()).then(@to_root(cause.end()))
   spec before = @to_roots
   spec after = rerooted(@roots, @to_roots, child, to_parent)
