@@ -1,2 +1,98 @@
 # offsets
-Disjoint sets that record how their keys relate, and explain a contradiction with the statements behind it.
+A union-find that records how its keys relate: by differences, parities, permutations, or any reversible transformation of your own. It answers how two connected keys relate, gives values to a whole group from one anchor, and refuses a contradiction with the accepted statements that rule it out.
+
+Add it to a program with `stet add DIR local/offsets`, where DIR is this folder.
+
+```stet
+import big { Integer }
+import local/offsets { DisjointSets, Offset }
+
+fn main() {
+  var clocks = DisjointSets<Text, Offset>()
+  clocks.relate("kitchen", "hall", Offset(5))  // hall = kitchen + 5
+  clocks.relate("kitchen", "porch", Offset(2))
+  if clocks.relation("porch", "hall") is some(offset) { Console.print("{offset}") }
+
+  clocks.anchor("hall", Integer.from_int(100))
+  if clocks.value("porch") is some(seconds) { Console.print("{seconds}") }
+
+  _ = clocks.relate("porch", "hall", Offset(4)) catch refusal { Console.print("{refusal}") }
+}
+```
+```text
++3
+97
+can't accept that porch to hall is +4:
+porch to hall is +3, because
+  #1: kitchen to porch is +2, so porch to kitchen is -2
+  #0: kitchen to hall is +5
+```
+
+demo/main.stet is a longer program, with a relation of its own.
+
+## The calls
+| Call | What it does |
+|-|-|
+| `relate(from, to, relation)` | States that `relation` takes the value of `from` to the value of `to`. |
+| `anchor(key, value)` | States a key's value. |
+| `relation(from, to)`, `is_connected(from, to)` | How two keys relate, or none, and whether they do. |
+| `explain(from, to)` | That relation as a `Chain`, whose `steps` are the statements that prove it. |
+| `value(key)` | The key's value, or none if its group has no anchor. |
+| `explain_value(key)` | That value as a `Derivation`: an anchor, and a chain from it. |
+| `group(key)`, `groups()` | The keys that are connected to one, and all such groups. |
+
+Keys needn't be added first. Accepted relations and anchors are numbered together from 0, and `relate` and `anchor` return that number. Evidence cites statements by it, so `numbers()` on a chain, a derivation or a refusal can lead back to your own records, such as the lines of a file.
+
+A refused statement fails with a `Contradiction`, which has the statement and the evidence:
+
+| Case | Why |
+|-|-|
+| `:relation_differs(stated, chain)` | The keys already relate in another way. |
+| `:anchors_disagree(stated, from, to)` | It would join two anchored groups whose values don't fit it. |
+| `:value_differs(stated, derivation)` | The key already has another value. |
+
+Stet doesn't let one function pass on the Contradictions of two differently typed sets, so catch one of them, as the demo's `main` does.
+
+With n keys, a statement or an answer takes O(log n) compositions, and evidence takes O(log n) more for each of its steps. Memory grows with the keys, and not with statements that repeat what's known. With a million keys and `Offset`, a statement or an answer takes about a microsecond.
+
+## Relations
+| Type | Meaning | Its values |
+|-|-|-|
+| `Offset(5)` | Adds a whole number of any size, which is its `amount`. | `big.Integer` |
+| `Parity.same`, `Parity.opposite` | Keeps or flips. | `Bool` |
+| `Permutation.of([1, 2, 0])` | Takes each position to the one listed there. It's none if the list isn't a permutation. | `Int` |
+
+For a type of your own, give it a line for `Relation`. `a.then(b)` does `a` first. The type has to be exact, so floats won't do. The sets trust it to keep the laws of a group, so test it with `broken_law`.
+
+```stet
+import local/offsets/relation { Relation, broken_law }
+
+data Toggle { switches: u8 }
+
+Toggle is Relation {
+  Value = u8
+
+  fn identity() -> Toggle { Toggle { switches: 0 } }
+  fn then(self, next: Toggle) -> Toggle { Toggle { switches: @switches ^ next.switches } }
+  fn inverse(self) -> Toggle { self }
+  fn apply(self, value: u8) -> u8 { value ^ @switches }
+}
+
+test "toggles keep the laws" (a: Toggle, b: Toggle, c: Toggle, value: u8) {
+  expect broken_law(a, b, c, value) is none
+}
+```
+
+## What's proved
+These hold after any run of statements, for any relation whose functions return and keep the laws, whether or not its order matters. meaning.stet defines what it takes for evidence to be right.
+- An accepted relation or anchor stays true in every later answer. So two anchored groups never join against their anchors.
+- Two keys have a relation exactly when a chain of accepted statements connects them, and every such chain gives that same relation. The one from `explain` is such a chain, and quotes its statements as they were made.
+- A key has a value exactly when such a chain leads to it from an accepted anchor, and all of those give that same value. `explain_value` returns one.
+- A statement is refused only with evidence, from accepted statements, that it's false. A refusal changes nothing.
+- `Parity` keeps the laws, and so does `Offset` as long as its sums fit in memory.
+
+The proofs cover calls that return. These are only tested, mostly against a plain list of statements or on a million keys:
+- that calls do return, without a panic, and how fast;
+- that no chain visits a key twice, and that each statement in a refusal is needed;
+- that `Permutation` keeps the laws, and that `broken_law` catches a type that doesn't;
+- `group`, `groups`, `numbers`, and how evidence is printed.
