@@ -1,6 +1,16 @@
 // Turns of a clock's hand, which break the law that the flaw names.
 data Turn<flaw> { hours: Int }
 
+// The two turns that a flaw adds up wrongly. One wrong sum breaks just one side of a law.
+table wrong_sum(flaw: Int) -> (Int, Int)? {
+  3    => (2, 3)
+  6    => (0, 2)
+  7    => (2, 0)
+  8    => (2, 10)
+  9    => (10, 2)
+  else => none
+}
+
 Turn<flaw> is Relation {
   Value = Int
 
@@ -9,7 +19,7 @@ Turn<flaw> is Relation {
   }
 
   fn then(self, next: Turn<flaw>) -> Turn<flaw> {
-    slip = if flaw == 3 and @hours == 2 and next.hours == 3 { 1 } else { 0 }
+    slip = if wrong_sum(flaw) == (@hours, next.hours) { 1 } else { 0 }
     Turn { hours: (@hours + next.hours + slip) % 12 }
   }
 
@@ -32,3 +42,10 @@ expect law_broken_by<2>() == :inverse_undoes
 expect law_broken_by<3>() == :grouping_is_ignored
 expect law_broken_by<4>() == :identity_changes_no_value
 expect law_broken_by<5>() == :then_applies_in_order
+
+test "a law that's broken on one side only is caught" {
+  expect law_broken_by<6>() == :identity_changes_no_relation
+  expect law_broken_by<7>() == :identity_changes_no_relation
+  expect law_broken_by<8>() == :inverse_undoes
+  expect law_broken_by<9>() == :inverse_undoes
+}
