@@ -16,3 +16,12 @@ test "a refused statement adds no key" {
   expect sets.relate(1, 1, :opposite) fails :relation_differs(_, _)
   expect sets.groups().is_empty()
 }
+
+test "groups are listed by their first keys, whatever their sizes" {
+  var sets = DisjointSets<Text, Parity>()
+  sets.relate("y", "x", :same)
+  sets.anchor("z", true)
+  sets.relate("c", "b", :same)
+  sets.relate("a", "b", :same)
+  expect sets.groups().map(group => group.join(" ")) == ["y x", "z", "c b a"]
+}

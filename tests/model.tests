@@ -58,6 +58,33 @@ fn is_consistent(facts: [Said]) -> Bool {
   })
 }
 
+// The keys in the order that the statements first name them.
+fn named_keys(facts: [Said]) -> List<Int> {
+  var keys = List<Int>()
+  for fact in facts {
+    match fact {
+      :relates(from, to, _) => {
+        keys.push_unique(from)
+        keys.push_unique(to)
+      }
+      :equals(key, _) => keys.push_unique(key)
+    }
+  }
+
+  keys
+}
+
+fn group_of(facts: [Said], key: Int) -> List<Int> {
+  (named, found) = (named_keys(facts), reach(facts, key))
+  if named.has(key) { named.filter(other => found.has(other)) } else { [key] }
+}
+
+fn groups_of(facts: [Said]) -> List<List<Int>> {
+  var groups = List<List<Int>>()
+  for key in named_keys(facts) { groups.push_unique(group_of(facts, key)) }
+  groups
+}
+
 fn check_chain(facts: [Said], chain: Chain<Int, Permutation>, from: Int, to: Int) {
   var at = from, total = shuffles[0], visited = Set.of([from])
   for step in chain.steps {
@@ -68,6 +95,9 @@ fn check_chain(facts: [Said], chain: Chain<Int, Permutation>, from: Int, to: Int
     at = if step.is_reversed { first } else { second }
     total = composed(total, if step.is_reversed { undone(shuffle) } else { shuffle })
     expect visited.add(at)
+
+    // A statement that only repeated what was known is never cited.
+    expect not reach(facts[..step.number], first).has(second)
   }
 
   expect chain.from == from and chain.to == to and at == to
@@ -78,6 +108,10 @@ fn check_derivation(facts: [Said], derivation: Derivation<Int, Permutation>, key
   expect facts[derivation.anchor_number] == :equals(derivation.anchor.key, derivation.anchor.value)
   check_chain(facts, derivation.chain, derivation.anchor.key, key)
   expect values(facts, key).first() == derivation.value
+
+  found = reach(facts, key)
+  earliest = facts.find_where(fact => fact is :equals(anchored, _) and found.has(anchored))
+  expect derivation.anchor_number == earliest
 }
 
 fn check_refusal(facts: [Said], said: Said, contradiction: Contradiction<Int, Permutation>) {
@@ -116,6 +150,8 @@ fn Trial.state(edit self, said: Said) {
 }
 
 fn Trial.check_answers(self, key_count: Int) {
+  expect @sets.statement_count == @facts.size
+  expect @sets.groups() == groups_of(@facts)
   for from in 0..key_count {
     found = reach(@facts, from)
     for to in 0..key_count {
@@ -126,7 +162,7 @@ fn Trial.check_answers(self, key_count: Int) {
       if chain is some(known) { check_chain(@facts, known, from, to) }
     }
 
-    expect @sets.group(from).sorted() == found.keys().sorted()
+    expect @sets.group(from) == group_of(@facts, from)
     expect @sets.value(from) == values(@facts, from).first()
     derivation = @sets.explain_value(from)
     expect derivation?.value == @sets.value(from)
