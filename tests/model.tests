@@ -1,36 +1,22 @@
 // Compares the sets with a plain list of what was accepted, which is searched for every answer.
-// The relations shuffle three positions: their order matters, and two that differ can still agree
-// on a value. The model does its own arithmetic.
+// Each test runs on permutations, offsets and parities.
 
-import offsets { Chain, Contradiction, Derivation, DisjointSets, Permutation }
+import offsets { Chain, Contradiction, Derivation, DisjointSets }
 import random
+import ./arithmetic { Arithmetic, Flip, Shift, Shuffle }
 
-type Shuffle = [Int; 3]
-
-const shuffles: [Shuffle; 6] = [[0, 1, 2], [0, 2, 1], [1, 0, 2], [1, 2, 0], [2, 0, 1], [2, 1, 0]]
-
-fn composed(first: Shuffle, second: Shuffle) -> Shuffle {
-  [second[first[0]], second[first[1]], second[first[2]]]
-}
-
-fn undone(shuffle: Shuffle) -> Shuffle {
-  shuffles.first_where(other => composed(shuffle, other) == shuffles[0]) else never
-}
-
-fn permutation(shuffle: Shuffle) -> Permutation { Permutation.of(shuffle) else never }
-
-type Said = relates(Int, Int, Shuffle) | equals(Int, Int)
+type Said<A: Arithmetic> = relates(Int, Int, A) | equals(Int, i128)
 
 // How a key relates to each key that the statements connect it to.
-fn reach(facts: [Said], start: Int) -> Map<Int, Shuffle> {
-  var found = Map.of_pairs([(start, shuffles[0])])
+fn reach<A: Arithmetic>(facts: [Said<A>], start: Int) -> Map<Int, A> {
+  var found = Map.of_pairs([(start, A.unchanged())])
   loop {
     size = found.size
     for fact in facts {
-      :relates(from, to, shuffle) = fact else continue
-      if found.has(from) and not found.has(to) { found[to] = composed(found[from], shuffle) }
+      :relates(from, to, relation) = fact else continue
+      if found.has(from) and not found.has(to) { found[to] = found[from].followed_by(relation) }
       if found.has(to) and not found.has(from) {
-        found[from] = composed(found[to], undone(shuffle))
+        found[from] = found[to].followed_by(relation.undone())
       }
     }
 
@@ -39,27 +25,27 @@ fn reach(facts: [Said], start: Int) -> Map<Int, Shuffle> {
 }
 
 // The value that each anchor gives to a key.
-fn values(facts: [Said], key: Int) -> List<Int> {
+fn values<A: Arithmetic>(facts: [Said<A>], key: Int) -> List<i128> {
   found = reach(facts, key)
   facts.filter_map(fact => {
     :equals(anchored, value) = fact else return none
-    undone(try found.get(anchored))[value]
+    (try found.get(anchored)).undone().moved(value)
   })
 }
 
-fn is_consistent(facts: [Said]) -> Bool {
+fn is_consistent<A: Arithmetic>(facts: [Said<A>]) -> Bool {
   facts.all(fact => match fact {
-    :relates(from, to, shuffle) => {
+    :relates(from, to, relation) => {
       // Both ends are measured from one key, which is the same for every fact in the group.
       found = reach(facts, reach(facts, from).keys().min() else never)
-      composed(found[from], shuffle) == found[to]
+      found[from].followed_by(relation) == found[to]
     }
     :equals(key, value) => values(facts, key).all(other => other == value)
   })
 }
 
 // The keys in the order that the statements first name them.
-fn named_keys(facts: [Said]) -> List<Int> {
+fn named_keys<A: Arithmetic>(facts: [Said<A>]) -> List<Int> {
   var keys = List<Int>()
   for fact in facts {
     match fact {
@@ -74,26 +60,26 @@ fn named_keys(facts: [Said]) -> List<Int> {
   keys
 }
 
-fn group_of(facts: [Said], key: Int) -> List<Int> {
+fn group_of<A: Arithmetic>(facts: [Said<A>], key: Int) -> List<Int> {
   (named, found) = (named_keys(facts), reach(facts, key))
   if named.has(key) { named.filter(other => found.has(other)) } else { [key] }
 }
 
-fn groups_of(facts: [Said]) -> List<List<Int>> {
+fn groups_of<A: Arithmetic>(facts: [Said<A>]) -> List<List<Int>> {
   var groups = List<List<Int>>()
   for key in named_keys(facts) { groups.push_unique(group_of(facts, key)) }
   groups
 }
 
-fn check_chain(facts: [Said], chain: Chain<Int, Permutation>, from: Int, to: Int) {
-  var at = from, total = shuffles[0], visited = Set.of([from])
+fn check_chain<A: Arithmetic>(facts: [Said<A>], chain: Chain<Int, A.Real>, from: Int, to: Int) {
+  var at = from, total = A.unchanged(), visited = Set.of([from])
   for step in chain.steps {
-    :relates(first, second, shuffle) = facts[step.number] else panic("a step cites an anchor")
+    :relates(first, second, relation) = facts[step.number] else panic("a step cites an anchor")
     expect step.statement.from == first and step.statement.to == second
-    expect step.statement.relation == permutation(shuffle)
+    expect step.statement.relation == relation.real()
     expect at == if step.is_reversed { second } else { first }
     at = if step.is_reversed { first } else { second }
-    total = composed(total, if step.is_reversed { undone(shuffle) } else { shuffle })
+    total = total.followed_by(if step.is_reversed { relation.undone() } else { relation })
     expect visited.add(at)
 
     // A statement that only repeated what was known is never cited.
@@ -101,20 +87,29 @@ fn check_chain(facts: [Said], chain: Chain<Int, Permutation>, from: Int, to: Int
   }
 
   expect chain.from == from and chain.to == to and at == to
-  expect chain.relation == permutation(total)
+  expect chain.relation == total.real()
 }
 
-fn check_derivation(facts: [Said], derivation: Derivation<Int, Permutation>, key: Int) {
-  expect facts[derivation.anchor_number] == :equals(derivation.anchor.key, derivation.anchor.value)
+fn check_derivation<A: Arithmetic>(
+  facts: [Said<A>],
+  derivation: Derivation<Int, A.Real>,
+  key: Int,
+) {
+  :equals(first, value) = facts[derivation.anchor_number] else panic("it cites a relation")
+  expect derivation.anchor.key == first and derivation.anchor.value == A.real_value(value)
   check_chain(facts, derivation.chain, derivation.anchor.key, key)
-  expect values(facts, key).first() == derivation.value
+  expect values(facts, key).first().map(known => A.real_value(known)) == derivation.value
 
   found = reach(facts, key)
   earliest = facts.find_where(fact => fact is :equals(anchored, _) and found.has(anchored))
   expect derivation.anchor_number == earliest
 }
 
-fn check_refusal(facts: [Said], said: Said, contradiction: Contradiction<Int, Permutation>) {
+fn check_refusal<A: Arithmetic>(
+  facts: [Said<A>],
+  said: Said<A>,
+  contradiction: Contradiction<Int, A.Real>,
+) {
   match contradiction {
     :relation_differs(stated, known) => check_chain(facts, known, stated.from, stated.to)
     :value_differs(stated, known) => check_derivation(facts, known, stated.key)
@@ -133,12 +128,15 @@ fn check_refusal(facts: [Said], said: Said, contradiction: Contradiction<Int, Pe
 }
 
 // The sets, and the statements that they've accepted.
-type Trial { sets: DisjointSets<Int, Permutation> = DisjointSets(), facts: List<Said> = [] }
+type Trial<A: Arithmetic> {
+  sets: DisjointSets<Int, A.Real> = DisjointSets(),
+  facts: List<Said<A>> = [],
+}
 
-fn Trial.state(edit self, said: Said) {
+fn Trial.state(edit self, said: Said<A>) {
   number = match said {
-    :relates(from, to, shuffle) => @sets.relate(from, to, permutation(shuffle))
-    :equals(key, value) => @sets.anchor(key, value)
+    :relates(from, to, relation) => @sets.relate(from, to, relation.real())
+    :equals(key, value) => @sets.anchor(key, A.real_value(value))
   } catch contradiction {
     check_refusal(@facts, said, contradiction)
     return
@@ -155,7 +153,7 @@ fn Trial.check_answers(self, key_count: Int) {
   for from in 0..key_count {
     found = reach(@facts, from)
     for to in 0..key_count {
-      expect @sets.relation(from, to) == found.get(to).map(permutation)
+      expect @sets.relation(from, to) == found.get(to).map(known => known.real())
       expect @sets.is_connected(from, to) == found.has(to)
       chain = @sets.explain(from, to)
       expect (chain is not none) == found.has(to)
@@ -163,7 +161,7 @@ fn Trial.check_answers(self, key_count: Int) {
     }
 
     expect @sets.group(from) == group_of(@facts, from)
-    expect @sets.value(from) == values(@facts, from).first()
+    expect @sets.value(from) == values(@facts, from).first().map(known => A.real_value(known))
     derivation = @sets.explain_value(from)
     expect derivation?.value == @sets.value(from)
     if derivation is some(known) { check_derivation(@facts, known, from) }
@@ -173,34 +171,75 @@ fn Trial.check_answers(self, key_count: Int) {
 type SmallKey = Int where 0 <= it < 6
 type Move = relate(SmallKey, SmallKey, u8) | anchor(SmallKey, u8)
 
-test "the sets agree with the model after each statement" (moves: List<Move>) {
-  var trial = Trial {}
+fn try_moves<A: Arithmetic>(moves: [Move]) {
+  var trial = Trial<A> {}
   for move in moves {
     trial.state(match move {
-      :relate(from, to, pick) => :relates(from, to, shuffles[pick % 6])
-      :anchor(key, pick) => :equals(key, pick % 3)
+      :relate(from, to, pick) => :relates(from, to, A.sample(pick))
+      :anchor(key, pick) => :equals(key, A.sample_value(pick))
     })
 
     trial.check_answers(6)
   }
 }
 
+test "the sets agree with the model after each statement" (moves: List<Move>) {
+  try_moves<Shuffle>(moves)
+  try_moves<Shift>(moves)
+  try_moves<Flip>(moves)
+}
+
 // Generated lists are too short to build deep trees, or to join two large anchored groups.
-test "the sets agree with the model on longer runs" {
-  var rng = random.new(each(0..20)), trial = Trial {}
+fn try_long_run<A: Arithmetic>(seed: Int) {
+  var rng = random.new(seed), trial = Trial<A> {}
   for _ in 0..4 {
     for _ in 0..12 {
       (key, other) = (rng.below(32), rng.below(32))
       is_anchor = rng.below(8) == 0
       trial.state(
         if is_anchor {
-          :equals(key, rng.below(3))
+          :equals(key, A.sample_value(rng.below(6)))
         } else {
-          :relates(key, other, shuffles[rng.below(6)])
+          :relates(key, other, A.sample(rng.below(6)))
         }
       )
     }
 
     trial.check_answers(32)
   }
+}
+
+test "the sets agree with the model on longer runs" {
+  seed = each(0..20)
+  try_long_run<Shuffle>(seed)
+  try_long_run<Shift>(seed)
+  try_long_run<Flip>(seed)
+}
+
+// Random statements seldom close a long cycle, or join two groups whose anchors agree. These are
+// all true of a hidden world, in which each key is some way from one origin.
+fn try_true_run<A: Arithmetic>(seed: Int) {
+  var rng = random.new(seed), trial = Trial<A> {}
+  ways = List.filled_by(16, _ => A.sample(rng.below(6)))
+  origin = A.sample_value(rng.below(6))
+  for _ in 0..32 {
+    (key, other) = (rng.below(16), rng.below(16))
+    trial.state(
+      if rng.below(4) == 0 {
+        :equals(key, ways[key].moved(origin))
+      } else {
+        :relates(key, other, ways[key].undone().followed_by(ways[other]))
+      }
+    )
+  }
+
+  expect trial.facts.size == 32
+  trial.check_answers(16)
+}
+
+test "statements that are all true are all accepted" {
+  seed = each(0..10)
+  try_true_run<Shuffle>(seed)
+  try_true_run<Shift>(seed)
+  try_true_run<Flip>(seed)
 }
