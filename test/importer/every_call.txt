@@ -1,0 +1,34 @@
+// This is Stet, for importer.sh. It only compiles in a program that has added the package.
+
+import big { Integer }
+import local/offsets { DisjointSets, Offset, Parity, Permutation }
+import local/offsets/relation { Relation }
+import ./toggle { Toggle }
+
+// The relation mustn't be the identity, and has to change the value.
+fn make_every_call<R: Relation>(relation: R, value: R.Value) {
+  var sets = DisjointSets<Text, R>()
+  {
+    sets.relate("a", "b", relation)
+    sets.anchor("a", value)
+  } catch _ { panic("a true statement was refused") }
+
+  is_right = sets.is_connected("a", "b")
+    and sets.relation("a", "b") == relation
+    and sets.explain("a", "b")?.numbers() == [0]
+    and sets.value("b") == relation.apply(value)
+    and sets.explain_value("b")?.numbers() == [1, 0]
+    and sets.group("b").size == 2
+    and sets.groups().size == 1
+  if not is_right { panic("an answer is wrong") }
+
+  _ = sets.anchor("b", value) catch _ { return }
+  panic("a contradiction was accepted")
+}
+
+fn main() {
+  make_every_call(Offset(5), Integer.from_int(100))
+  make_every_call(Parity.opposite, true)
+  make_every_call(Permutation.of([1, 2, 0]) else never, 0)
+  make_every_call(Toggle { switches: 3 }, 1)
+}
