@@ -1,4 +1,5 @@
-// The package's claims are made for relations that keep the laws. These two of its own do.
+// The package's claims are made for relations that keep the laws. These two of its own do, and
+// relations/permutation.stet shows it for the third.
 
 import big { Integer }
 import ./relation { broken_law, is_lawful }
