@@ -1,6 +1,8 @@
 // What a user states, and what the sets give back to justify an answer or a refusal.
 
-import ./relation { Relation }
+import ./ideal { Ideal, ideal }
+import ./laws
+import ./relation { Relation, is_lawful }
 
 // Says that `relation` takes the value of `from` to the value of `to`.
 pub data Statement<K: Owned, R: Relation> { from: K, to: K, relation: R }
@@ -22,7 +24,15 @@ pub fn Step.end(self) -> read K {
 
 // The relation that takes the value at the step's start to the value at its end.
 pub fn Step.relation(self) -> R {
+  claim if is_lawful<R>() { identical(ideal(result), ideal_of(self)) }
+
+  proof laws.real_inverse(@statement.relation)
   if @is_reversed { @statement.relation.inverse() } else { @statement.relation }
+}
+
+pub spec fn ideal_of<K: Owned, R: Relation>(step: Step<K, R>) -> Ideal<R> {
+  stated = ideal(step.statement.relation)
+  if step.is_reversed { stated.inverse() } else { stated }
 }
 
 // Proves how two keys relate. The steps lead from `from` to `to`, and their relations, composed in

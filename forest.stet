@@ -4,8 +4,9 @@
 // Paths are never compressed, which lets a question be answered without changing anything, and
 // keeps each link as a record of the statement that made it.
 
-import ./evidence { Statement, Step, leads }
-import ./laws { adds_up, moved }
+import ./evidence { Statement, Step, ideal_of, leads }
+import ./ideal { Form, Ideal, ideal, ideal_value }
+import ./laws { adds_up }
 import ./relation { Relation, is_lawful }
 
 type Link<R: Relation> {
@@ -26,16 +27,16 @@ pub type Forest<R: Relation> {
   next: List<Size>,
   // What climbing from each node would find: its root, and the relation that leads there.
   pub readonly roots: ProofOnly<List<Size>>,
-  pub readonly to_roots: ProofOnly<List<R>>,
+  pub readonly to_roots: ProofOnly<List<Ideal<R>>>,
 }
   claim @roots.size == @nodes.size and @to_roots.size == @nodes.size
   claim every node in 0..@nodes.size {
     if @nodes[node].link is some(link) {
       link.parent < @nodes.size
         and @roots[node] == @roots[link.parent]
-        and adds_up(link.to_parent, @to_roots[link.parent], @to_roots[node])
+        and adds_up(ideal(link.to_parent), @to_roots[link.parent], @to_roots[node])
     } else {
-      @roots[node] == node and identical(@to_roots[node], R.identity())
+      @roots[node] == node and identical(@to_roots[node], Ideal<R>.identity())
     }
   }
   claim every root in @roots { root < @nodes.size and @nodes[root].link is none }
@@ -49,11 +50,11 @@ pub fn Forest.new() -> Forest<R> {
 // Adds a node in a tree of its own.
 pub fn Forest.add(edit self) {
   claim @roots == old @roots + [old @roots.size]
-  claim identical(@to_roots, old @to_roots + [R.identity()])
+  claim identical(@to_roots, old @to_roots + [Ideal<R>.identity()])
   claim every node in 0..@roots.size { identical(@cause(node), (old self).cause(node)) }
 
   @roots = proof_only(@roots + [@nodes.size])
-  @to_roots = proof_only(@to_roots + [R.identity()])
+  @to_roots = proof_only(@to_roots + [Ideal<R>.identity()])
   @next.push(@nodes.size)
   @nodes.push(Node { link: none, size: 1 })
 }
@@ -90,15 +91,18 @@ pub fn Forest.members(self, node: Size) -> List<Size> {
 // The relation that takes a node's value to its root's.
 fn Forest.to_root(self, node: Size) -> R {
   require node < @nodes.size
-  claim if is_lawful<R>() { identical(result, @to_roots[node]) }
+  claim if is_lawful<R>() { identical(ideal(result), @to_roots[node]) }
 
+  proof laws.real_identity<R>()
+  proof laws.by_identity(@to_roots[node])
   var at = node, total = R.identity()
   while @nodes[at].link is some(link) {
-    invariant adds_up(total, @to_roots[at], @to_roots[node])
+    invariant adds_up(ideal(total), @to_roots[at], @to_roots[node])
 
+    proof laws.real_then(total, link.to_parent)
     proof laws.in_a_row(
-      total,
-      link.to_parent,
+      ideal(total),
+      ideal(link.to_parent),
       @to_roots[node],
       @to_roots[at],
       @to_roots[link.parent],
@@ -107,6 +111,7 @@ fn Forest.to_root(self, node: Size) -> R {
     at = link.parent
   }
 
+  proof laws.cancel(ideal(total))
   total
 }
 
@@ -114,14 +119,17 @@ fn Forest.to_root(self, node: Size) -> R {
 pub fn Forest.relation(self, from: Size, to: Size) -> R? {
   require from < @nodes.size and to < @nodes.size
   claim (result is not none) == (@roots[from] == @roots[to])
-  claim if result is some(relation) { @implies(from, to, relation) }
+  claim if result is some(relation) { @implies(from, to, ideal(relation)) }
 
-  proof if is_lawful<R>() {
+  if @root(from) != @root(to) { return none }
+  (up, down) = (@to_root(from), @to_root(to))
+  proof {
+    laws.real_inverse(down)
+    laws.real_then(up, down.inverse())
     laws.solved(@to_roots[from].then(@to_roots[to].inverse()), @to_roots[from], @to_roots[to])
   }
 
-  if @root(from) != @root(to) { return none }
-  @to_root(from).then(@to_root(to).inverse())
+  up.then(down.inverse())
 }
 
 // Joins the two different trees that a statement connects, and returns their root. Its number has
@@ -138,15 +146,8 @@ pub fn Forest.join(edit self, number: Size, take statement: Statement<Size, R>) 
       == if root == (old @roots)[from] or root == (old @roots)[to] { result } else { root }
   }
 
-  claim @implies(from, to, (old statement).relation)
-  claim every a in 0..@roots.size {
-    every b in 0..@roots.size {
-      every relation: R {
-        if (old self).implies(a, b, relation) { @implies(a, b, relation) }
-      }
-    }
-  }
-
+  claim @implies(from, to, ideal((old statement).relation))
+  claim @keeps_relations_of(old self)
   claim @keeps_values_of(old self)
   claim every node in 0..@roots.size {
     identical(@cause(node), (old self).cause(node))
@@ -163,36 +164,36 @@ pub fn Forest.join(edit self, number: Size, take statement: Statement<Size, R>) 
   // for their own relation, and fail if it couldn't.
   if child == parent { panic("only different trees are joined") }
 
-  to_parent = @to_root(cause.start()).inverse().then(cause.relation()).then(@to_root(cause.end()))
+  to_parent = @bridge(cause)
   spec before = @to_roots
-  spec after = rerooted(@roots, @to_roots, child, to_parent)
+  spec after = rerooted(@roots, @to_roots, child, ideal(to_parent))
   prove every a in 0..@roots.size {
     every b in 0..@roots.size {
       every relation: R {
-        if @roots[a] == @roots[b] and adds_up(relation, before[b], before[a]) {
-          adds_up(relation, after[b], after[a])
+        if @roots[a] == @roots[b] and adds_up(ideal(relation), before[b], before[a]) {
+          adds_up(ideal(relation), after[b], after[a])
         }
       }
     }
   } by {
-    laws.extended(relation, before[a], before[b], to_parent, after[a], after[b])
+    laws.extended(ideal(relation), before[a], before[b], ideal(to_parent), after[a], after[b])
   }
 
   prove every node in 0..@roots.size {
-    every value: R.Value {
-      if @roots[node] == child {
-        identical(moved(after[node], value), moved(to_parent, moved(before[node], value)))
+    every value: Form<R.Value> {
+      if is_lawful<R>() and @roots[node] == child {
+        identical(after[node].apply(value), ideal(to_parent).apply(before[node].apply(value)))
       }
     }
   } by {
-    laws.carried(before[node], to_parent, after[node], value)
+    laws.carried(before[node], ideal(to_parent), after[node], value)
   }
 
-  prove adds_up(to_parent, after[parent], after[child])
+  prove adds_up(ideal(to_parent), after[parent], after[child]) by { laws.cancel(ideal(to_parent)) }
 
-  prove adds_up(cause.statement.relation, after[to], after[from]) by {
-    laws.bridged(cause.relation(), before[cause.start()], before[cause.end()], after[cause.start()])
-    laws.turned_around(cause.statement.relation, after[from], after[to])
+  prove adds_up(ideal(cause.statement.relation), after[to], after[from]) by {
+    laws.bridged(ideal_of(cause), before[cause.start()], before[cause.end()], after[cause.start()])
+    laws.turned_around(ideal(cause.statement.relation), after[from], after[to])
   }
 
   @to_roots = proof_only(after)
@@ -201,6 +202,26 @@ pub fn Forest.join(edit self, number: Size, take statement: Statement<Size, R>) 
   @nodes[child].link = Link { parent, to_parent, cause }
   @next.swap(child, parent)  // This splices the two rings into one.
   parent
+}
+
+// The relation that a step implies from its start's root to its end's.
+fn Forest.bridge(self, step: Step<Size, R>) -> R {
+  require step.start() < @nodes.size and step.end() < @nodes.size
+  claim if is_lawful<R>() {
+    identical(
+      ideal(result),
+      @to_roots[step.start()].inverse().then(ideal_of(step)).then(@to_roots[step.end()]),
+    )
+  }
+
+  (down, across, up) = (@to_root(step.start()), step.relation(), @to_root(step.end()))
+  proof {
+    laws.real_inverse(down)
+    laws.real_then(down.inverse(), across)
+    laws.real_then(down.inverse().then(across), up)
+  }
+
+  down.inverse().then(across).then(up)
 }
 
 // The statements that lead from one node to another in the same tree.
@@ -270,7 +291,7 @@ fn Forest.is_linked_earlier(self, node: Size, other: Size) -> Bool {
 
 // The claims are written in these terms.
 
-pub spec fn Forest.implies(self, from: Int, to: Int, relation: R) -> Bool {
+pub spec fn Forest.implies(self, from: Int, to: Int, relation: Ideal<R>) -> Bool {
   0 <= from < @roots.size
     and 0 <= to < @roots.size
     and @roots[from] == @roots[to]
@@ -282,7 +303,22 @@ pub spec fn Forest.agrees(self, a: Int, a_value: R.Value, b: Int, b_value: R.Val
   0 <= a < @roots.size
     and 0 <= b < @roots.size
     and @roots[a] == @roots[b]
-    and identical(moved(@to_roots[a], a_value), moved(@to_roots[b], b_value))
+    and if is_lawful<R>() {
+      identical(
+        @to_roots[a].apply(ideal_value<R>(a_value)),
+        @to_roots[b].apply(ideal_value<R>(b_value)),
+      )
+    }
+}
+
+pub spec fn Forest.keeps_relations_of(self, before: Forest<R>) -> Bool {
+  every a in 0..@roots.size {
+    every b in 0..@roots.size {
+      every relation: R {
+        if before.implies(a, b, ideal(relation)) { @implies(a, b, ideal(relation)) }
+      }
+    }
+  }
 }
 
 pub spec fn Forest.keeps_values_of(self, before: Forest<R>) -> Bool {
@@ -311,7 +347,12 @@ pub spec fn Forest.has_cause(self, step: Step<Size, R>) -> Bool {
 }
 
 // The relations to the roots, once the root `child` has a parent.
-spec fn rerooted<R: Relation>(roots: [Size], to_roots: [R], child: Size, to_parent: R) -> [R] {
+spec fn rerooted<R: Relation>(
+  roots: [Size],
+  to_roots: [Ideal<R>],
+  child: Size,
+  to_parent: Ideal<R>,
+) -> [Ideal<R>] {
   opaque
 
   require roots.size == to_roots.size
@@ -324,9 +365,6 @@ spec fn rerooted<R: Relation>(roots: [Size], to_roots: [R], child: Size, to_pare
     }
   }
 
-  range_list(0, roots.size).map(node => if is_lawful<R>() and roots[node] == child {
-    to_roots[node].then(to_parent)
-  } else {
-    to_roots[node]
-  })
+  range_list(0, roots.size)
+    .map(node => if roots[node] == child { to_roots[node].then(to_parent) } else { to_roots[node] })
 }

@@ -1,32 +1,38 @@
 // What follows from the laws of a Relation, for the proofs to cite.
 
+import ./ideal { Form, Ideal, ideal, ideal_value, takes }
 import ./relation { Relation, is_lawful }
 
-// Whether going by `first` and then by `rest` is the same as going by `whole`. It's opaque so that
-// the other proofs use the lemmas below, and don't get lost in some type's own arithmetic.
-pub spec fn adds_up<R: Relation>(first: R, rest: R, whole: R) -> Bool {
+// Whether going by `first` and then by `rest` is the same as going by `whole`.
+pub spec fn adds_up<R: Relation>(first: Ideal<R>, rest: Ideal<R>, whole: Ideal<R>) -> Bool {
   opaque
 
   if is_lawful<R>() { identical(first.then(rest), whole) }
 }
 
-proof fn regroup<R: Relation>(a: R, b: R, c: R) {
+proof fn regroup<R: Relation>(a: Ideal<R>, b: Ideal<R>, c: Ideal<R>) {
   claim if is_lawful<R>() { identical(a.then(b).then(c), a.then(b.then(c))) }
 }
 
-proof fn cancel<R: Relation>(a: R) {
+pub proof fn cancel<R: Relation>(a: Ideal<R>) {
   claim if is_lawful<R>() {
-    identical(R.identity().then(a), a)
-      and identical(a.then(R.identity()), a)
-      and identical(a.then(a.inverse()), R.identity())
-      and identical(a.inverse().then(a), R.identity())
+    identical(Ideal<R>.identity().then(a), a)
+      and identical(a.then(Ideal<R>.identity()), a)
+      and identical(a.then(a.inverse()), Ideal<R>.identity())
+      and identical(a.inverse().then(a), Ideal<R>.identity())
   }
 }
 
-pub proof fn by_identity<R: Relation>(a: R) { claim adds_up(R.identity(), a, a) }
+pub proof fn by_identity<R: Relation>(a: Ideal<R>) { claim adds_up(Ideal<R>.identity(), a, a) }
 
 // Two relations in a row do what their composition does.
-pub proof fn in_a_row<R: Relation>(first: R, second: R, start: R, middle: R, end: R) {
+pub proof fn in_a_row<R: Relation>(
+  first: Ideal<R>,
+  second: Ideal<R>,
+  start: Ideal<R>,
+  middle: Ideal<R>,
+  end: Ideal<R>,
+) {
   claim if is_lawful<R>() and adds_up(first, middle, start) and adds_up(second, end, middle) {
     adds_up(first.then(second), end, start)
   }
@@ -34,7 +40,7 @@ pub proof fn in_a_row<R: Relation>(first: R, second: R, start: R, middle: R, end
   regroup(first, second, end)
 }
 
-pub proof fn turned_around<R: Relation>(relation: R, start: R, end: R) {
+pub proof fn turned_around<R: Relation>(relation: Ideal<R>, start: Ideal<R>, end: Ideal<R>) {
   claim if is_lawful<R>() {
     adds_up(relation, end, start) == adds_up(relation.inverse(), start, end)
   }
@@ -43,7 +49,7 @@ pub proof fn turned_around<R: Relation>(relation: R, start: R, end: R) {
 }
 
 // Exactly one relation makes up the difference between two others.
-pub proof fn solved<R: Relation>(relation: R, start: R, end: R) {
+pub proof fn solved<R: Relation>(relation: Ideal<R>, start: Ideal<R>, end: Ideal<R>) {
   claim if is_lawful<R>() {
     adds_up(relation, end, start) == identical(relation, start.then(end.inverse()))
   }
@@ -54,12 +60,12 @@ pub proof fn solved<R: Relation>(relation: R, start: R, end: R) {
 
 // Moving the root keeps the relation between two nodes.
 pub proof fn extended<R: Relation>(
-  relation: R,
-  start: R,
-  end: R,
-  more: R,
-  new_start: R,
-  new_end: R,
+  relation: Ideal<R>,
+  start: Ideal<R>,
+  end: Ideal<R>,
+  more: Ideal<R>,
+  new_start: Ideal<R>,
+  new_end: Ideal<R>,
 ) {
   claim if adds_up(relation, end, start)
       and adds_up(start, more, new_start)
@@ -69,7 +75,12 @@ pub proof fn extended<R: Relation>(
 }
 
 // The link between two roots that gives two of their nodes the stated relation.
-pub proof fn bridged<R: Relation>(relation: R, start: R, end: R, new_start: R) {
+pub proof fn bridged<R: Relation>(
+  relation: Ideal<R>,
+  start: Ideal<R>,
+  end: Ideal<R>,
+  new_start: Ideal<R>,
+) {
   claim if is_lawful<R>() and adds_up(start, start.inverse().then(relation).then(end), new_start) {
     adds_up(relation, end, new_start)
   }
@@ -79,27 +90,61 @@ pub proof fn bridged<R: Relation>(relation: R, start: R, end: R, new_start: R) {
   cancel(start)
 }
 
-// What `apply` gives, hidden from the proofs as `then` is by `adds_up`.
-pub spec fn moved<R: Relation>(relation: R, value: R.Value) -> R.Value {
-  opaque
-
-  if is_lawful<R>() { relation.apply(value) } else { value }
-}
-
-pub proof fn applied<R: Relation>(relation: R, value: R.Value) {
-  claim if is_lawful<R>() { identical(moved(relation, value), relation.apply(value)) }
-}
-
-pub proof fn carried<R: Relation>(first: R, rest: R, whole: R, value: R.Value) {
-  claim if adds_up(first, rest, whole) {
-    identical(moved(whole, value), moved(rest, moved(first, value)))
+pub proof fn carried<R: Relation>(
+  first: Ideal<R>,
+  rest: Ideal<R>,
+  whole: Ideal<R>,
+  value: Form<R.Value>,
+) {
+  claim if is_lawful<R>() and adds_up(first, rest, whole) {
+    identical(whole.apply(value), rest.apply(first.apply(value)))
   }
 }
 
-// A relation keeps different values apart, and so does `==`.
-pub proof fn kept_apart<R: Relation>(relation: R, a: R.Value, b: R.Value) {
-  claim identical(moved(relation, a), moved(relation, b)) == identical(a, b)
-  claim if is_lawful<R>() { (a == b) == identical(a, b) }
+// A relation keeps different values apart.
+pub proof fn kept_apart<R: Relation>(relation: Ideal<R>, a: Form<R.Value>, b: Form<R.Value>) {
+  claim if is_lawful<R>() {
+    identical(relation.apply(a), relation.apply(b)) == identical(a, b)
+  }
 
-  if is_lawful<R>() { carried(relation, relation.inverse(), R.identity(), b) }
+  cancel(relation)
+  carried(relation, relation.inverse(), Ideal<R>.identity(), a)
+  carried(relation, relation.inverse(), Ideal<R>.identity(), b)
+}
+
+// The rest say that a relation's own code does what its ideal does.
+
+pub proof fn real_identity<R: Relation>() {
+  claim if is_lawful<R>() and R.identity() returns identity {
+    identical(ideal(identity), Ideal<R>.identity())
+  }
+}
+
+pub proof fn real_then<R: Relation>(a: R, b: R) {
+  claim if is_lawful<R>() and a.then(b) returns both {
+    identical(ideal(both), ideal(a).then(ideal(b)))
+  }
+}
+
+pub proof fn real_inverse<R: Relation>(a: R) {
+  claim if is_lawful<R>() and a.inverse() returns inverse {
+    identical(ideal(inverse), ideal(a).inverse())
+  }
+}
+
+pub proof fn real_apply<R: Relation>(relation: R, value: R.Value) {
+  claim if is_lawful<R>() and relation.apply(value) returns moved { takes(relation, value, moved) }
+}
+
+pub proof fn same_relations<R: Relation>(a: R, b: R) {
+  claim if is_lawful<R>() {
+    (a == b) == identical(a, b) and identical(ideal(a), ideal(b)) == identical(a, b)
+  }
+}
+
+pub proof fn same_values<R: Relation>(a: R.Value, b: R.Value) {
+  claim if is_lawful<R>() {
+    (a == b) == identical(a, b)
+      and identical(ideal_value<R>(a), ideal_value<R>(b)) == identical(a, b)
+  }
 }

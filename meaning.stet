@@ -1,8 +1,9 @@
 // What it takes for evidence to be right. The package's claims are written in these terms, which
 // know only the list of accepted statements, and nothing of how the sets work.
 
-import ./evidence { Anchor, Chain, Contradiction, Derivation, Statement, Step, leads }
-import ./relation { Relation, is_lawful }
+import ./evidence { Anchor, Chain, Contradiction, Derivation, Statement, Step, ideal_of, leads }
+import ./ideal { Ideal, ideal, takes }
+import ./relation { Relation }
 
 pub spec type Fact<K: Owned, R: Relation> = relation(Statement<K, R>) | anchor(Anchor<K, R>)
 
@@ -11,11 +12,11 @@ pub spec fn is_accepted<K: Owned, R: Relation>(facts: [Fact<K, R>], step: Step<K
 }
 
 // The steps' relations, composed from first to last.
-pub spec fn composed<K: Owned, R: Relation>(steps: [Step<K, R>]) -> R {
+pub spec fn composed<K: Owned, R: Relation>(steps: [Step<K, R>]) -> Ideal<R> {
   opaque
 
-  last = steps.last() else return R.identity()
-  composed(steps[..steps.size - 1]).then(last.relation())
+  last = steps.last() else return Ideal<R>.identity()
+  composed(steps[..steps.size - 1]).then(ideal_of(last))
 }
 
 // Whether the chain has only accepted statements, leads from `from` to `to`, and adds up.
@@ -29,7 +30,7 @@ pub spec fn proves_relation<K: Owned, R: Relation>(
     and identical(chain.to, to)
     and (every step in chain.steps { is_accepted(facts, step) })
     and leads(chain.steps, from, to)
-    and identical(chain.relation, composed(chain.steps))
+    and identical(ideal(chain.relation), composed(chain.steps))
 }
 
 // Whether the derivation starts at an accepted anchor, and carries its value to `key`.
@@ -41,7 +42,7 @@ pub spec fn proves_value<K: Owned, R: Relation>(
   facts.get(derivation.anchor_number) is some(:anchor(anchor))
     and identical(anchor, derivation.anchor)
     and proves_relation(facts, derivation.chain, anchor.key, key)
-    and identical(derivation.value, derivation.chain.relation.apply(anchor.value))
+    and takes(derivation.chain.relation, anchor.value, derivation.value)
 }
 
 // Whether the contradiction is about this statement, and proves that it can't be true.
@@ -57,7 +58,7 @@ pub spec fn refutes<K: Owned, R: Relation>(
     :anchors_disagree(stated, from, to) => identical(refused, :relation(stated))
       and proves_value(facts, from, stated.from)
       and proves_value(facts, to, stated.to)
-      and not identical(stated.relation.apply(from.value), to.value)
+      and not takes(stated.relation, from.value, to.value)
     :value_differs(stated, known) => identical(refused, :anchor(stated))
       and proves_value(facts, known, stated.key)
       and not identical(known.value, stated.value)

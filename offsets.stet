@@ -5,9 +5,10 @@ pub module
 
 part proofs/offsets
 
-import ./evidence { leads }
+import ./evidence { ideal_of, leads }
 import ./forest { Forest }
-import ./laws { adds_up, moved }
+import ./ideal { Ideal, ideal, ideal_value, takes }
+import ./laws { adds_up }
 import ./meaning { Fact, composed, is_accepted, proves_relation, proves_value, refutes }
 import ./relation { Relation, is_lawful }
 import ./relations/offset
@@ -109,6 +110,12 @@ fn DisjointSets.accept(edit self, statement: Statement<K, R>, start: Size, end: 
       relation: statement.relation,
     })
 
+    prove every fact in @accepted {
+      if fact is :relation(earlier) { reflects(@keys, @forest, earlier) }
+    } by {
+      if fact is :relation(earlier) { still_reflects(@keys, forest, @forest, earlier) }
+    }
+
     prove every from_value: R.Value {
       every to_value: R.Value {
         if is_lawful<R>() and (old self).fits(statement, from_value, to_value) {
@@ -166,6 +173,7 @@ fn DisjointSets.contradiction_of(self, stated: Statement<K, R>) -> Contradiction
 
   Statement { from, to, relation } = stated
   if @relation(from, to) is some(known) {
+    proof laws.same_relations(known, relation)
     if known == relation { return none }
     return :relation_differs(stated, @explain(from, to) else never)
   }
@@ -173,8 +181,9 @@ fn DisjointSets.contradiction_of(self, stated: Statement<K, R>) -> Contradiction
   // A group that has no anchor can be joined to any other.
   from_value = try @value(from)
   to_value = try @value(to)
-  proof laws.applied(relation, from_value)
+  proof laws.real_apply(relation, from_value)
   carried = relation.apply(from_value)
+  proof laws.same_values<R>(carried, to_value)
   prove if is_lawful<R>() and carried == to_value { @fits(stated, from_value, to_value) }
   if carried == to_value { return none }
   :anchors_disagree(stated, @explain_value(from) else never, @explain_value(to) else never)
@@ -196,7 +205,7 @@ pub fn DisjointSets.anchor(edit self, key: read K, value: R.Value) -> ignorable 
 
   anchor = Anchor<K, R> { key, value }
   if @value(key) is some(known) {
-    proof laws.kept_apart(@to_root(key), known, value)
+    proof laws.same_values<R>(known, value)
     if known != value { fail :value_differs(anchor, @explain_value(key) else never) }
   }
 
@@ -209,8 +218,9 @@ pub fn DisjointSets.anchor(edit self, key: read K, value: R.Value) -> ignorable 
   number
 }
 
-// Returns the key's node, which is made if the key is new.
-fn DisjointSets.add_key(edit self, key: read K) -> Size {
+// Returns the key's node, which is made if the key is new. Without `inline`, `stet prove` reports a
+// gap of its own here.
+inline fn DisjointSets.add_key(edit self, key: read K) -> Size {
   claim @keys.position(key) == result
   claim identical(@accepted, old @accepted) and identical(@anchors, old @anchors)
   claim every other: K {
@@ -263,8 +273,9 @@ pub fn DisjointSets.relation(self, from: read K, to: read K) -> R? {
   }
 
   claim (result is not none) == @connects(from, to)
-  claim if result is some(known) { @implies(from, to, known) }
+  claim if result is some(known) { @implies(from, to, ideal(known)) }
 
+  proof laws.real_identity<R>()
   proof laws.by_identity(@to_root(from))
   if from == to { return R.identity() }
   @forest.relation(try @keys.position(from), try @keys.position(to))
@@ -284,7 +295,8 @@ pub fn DisjointSets.explain(self, from: read K, to: read K) -> Chain<K, R>? {
   steps = path.map(step => @with_keys(step))
   prove every step in steps { is_accepted(@accepted, step) }
   proof @follow(steps, from, to)
-  proof @implies_one(from, to, relation, composed(steps))
+  proof laws.solved(ideal(relation), @to_root(from), @to_root(to))
+  proof laws.solved(composed(steps), @to_root(from), @to_root(to))
   Chain { from, to, relation, steps }
 }
 
@@ -357,8 +369,10 @@ pub fn DisjointSets.value(self, key: read K) -> R.Value? {
 
   anchor = (try @anchor_of(key)).anchor
   relation = @relation(anchor.key, key) else never
-  proof @carry(anchor.key, key, relation, anchor.value)
-  relation.apply(anchor.value)
+  proof laws.real_apply(relation, anchor.value)
+  value = relation.apply(anchor.value)
+  proof @carry(anchor.key, key, relation, anchor.value, value)
+  value
 }
 
 // The same answer as `value`, with the statements that prove it. They start from the earliest
@@ -371,6 +385,7 @@ pub fn DisjointSets.explain_value(self, key: read K) -> Derivation<K, R>? {
 
   NumberedAnchor { number, anchor } = try @anchor_of(key)
   chain = @explain(anchor.key, key) else never
+  proof laws.real_apply(chain.relation, anchor.value)
   Derivation { anchor_number: number, anchor, value: chain.relation.apply(anchor.value), chain }
 }
 

@@ -8,11 +8,20 @@ import ./relations/parity { Parity }
 
 pub proof fn parities_are_lawful() { claim is_lawful<Parity>() }
 
-// This can't be put as `is_lawful`, whose calls have to return, since a sum may not fit in memory.
+pub proof fn offsets_are_lawful() {
+  claim is_lawful<Offset>()
+
+  equal_by_value()
+}
+
 pub proof fn offsets_keep_the_laws(a: Offset, b: Offset, c: Offset, value: Integer) {
   claim broken_law(a, b, c, value) is none
 
-  prove every x: Integer {
+  equal_by_value()
+}
+
+proof fn equal_by_value() {
+  claim every x: Integer {
     every y: Integer { (x == y) == (x.value() == y.value()) }
   } by {
     x.equals_by_value(y)

@@ -19,6 +19,10 @@ pub trait Relation: Owned + Copy + Equal {
   inverse(self) -> Self uses nothing
 
   apply(self, value: Self.Value) -> Self.Value uses nothing
+
+  // These are only for proofs. Leave them out, unless the type adds numbers as `Offset` does.
+  spec whole_amount(self) -> Int { 0 }
+  spec whole_value(_value: Self.Value) -> Int { 0 }
 }
 
 pub type Law =
@@ -40,10 +44,51 @@ pub fn broken_law<R: Relation>(a: R, b: R, c: R, value: R.Value) -> Law? {
   none
 }
 
-// Whether a type's functions always return and keep the laws, and `==` tells apart any two values
-// that differ. The package's claims are made for such types. That's a condition, and not a claim on
-// the trait, so that nobody has to prove the laws in order to use the package.
+// The package's claims are made for lawful types. That's a condition, and not a claim on the trait,
+// so that nobody has to prove the laws in order to use the package.
 pub spec fn is_lawful<R: Relation>() -> Bool {
+  opaque
+
+  always_keeps_laws<R>() or adds_whole_numbers<R>()
+}
+
+// Whether a type's relations and values stand for whole numbers, one for one, and each call that
+// returns has added or negated those. Such a type can't always return, since the sum of the two
+// largest numbers wouldn't fit in memory.
+pub spec fn adds_whole_numbers<R: Relation>() -> Bool {
+  opaque
+
+  (if R.identity() returns identity { identity.whole_amount() == 0 })
+    and (every a: R {
+      if a.inverse() returns inverse { inverse.whole_amount() == -a.whole_amount() }
+    })
+    and (every a: R {
+      every b: R {
+        if a.then(b) returns sum { sum.whole_amount() == a.whole_amount() + b.whole_amount() }
+      }
+    })
+    and (every a: R {
+      every value: R.Value {
+        if a.apply(value) returns sum {
+          R.whole_value(sum) == R.whole_value(value) + a.whole_amount()
+        }
+      }
+    })
+    and (every a: R {
+      every b: R {
+        (a == b) == identical(a, b) and (a == b) == (a.whole_amount() == b.whole_amount())
+      }
+    })
+    and (every a: R.Value {
+      every b: R.Value {
+        (a == b) == identical(a, b) and (a == b) == (R.whole_value(a) == R.whole_value(b))
+      }
+    })
+}
+
+// Whether a type's functions always return and keep the laws, and `==` tells apart any two values
+// that differ.
+pub spec fn always_keeps_laws<R: Relation>() -> Bool {
   opaque
 
   (R.identity() returns _)

@@ -3,8 +3,8 @@
 part of offsets
 
 // The relation that takes a key's value to its root's.
-spec fn DisjointSets.to_root(self, key: K) -> R {
-  if @keys.position(key) is some(node) { @forest.to_roots[node] } else { R.identity() }
+spec fn DisjointSets.to_root(self, key: K) -> Ideal<R> {
+  if @keys.position(key) is some(node) { @forest.to_roots[node] } else { Ideal<R>.identity() }
 }
 
 spec fn DisjointSets.connects(self, from: K, to: K) -> Bool {
@@ -14,7 +14,7 @@ spec fn DisjointSets.connects(self, from: K, to: K) -> Bool {
       and @forest.roots[start] == @forest.roots[end])
 }
 
-spec fn DisjointSets.implies(self, from: K, to: K, relation: R) -> Bool {
+spec fn DisjointSets.implies(self, from: K, to: K, relation: Ideal<R>) -> Bool {
   @connects(from, to) and adds_up(relation, @to_root(to), @to_root(from))
 }
 
@@ -26,7 +26,17 @@ spec fn reflects<K: Key + Owned, R: Relation>(
 ) -> Bool {
   keys.position(statement.from) is some(start)
     and keys.position(statement.to) is some(end)
-    and forest.implies(start, end, statement.relation)
+    and forest.implies(start, end, ideal(statement.relation))
+}
+
+proof fn still_reflects<K: Key + Owned, R: Relation>(
+  keys: Set<K>,
+  before: Forest<R>,
+  after: Forest<R>,
+  statement: Statement<K, R>,
+) {
+  require after.roots.size == before.roots.size and after.keeps_relations_of(before)
+  claim if reflects(keys, before, statement) { reflects(keys, after, statement) }
 }
 
 // Whether a step between nodes is the accepted statement that has its number.
@@ -58,13 +68,13 @@ proof fn DisjointSets.follow(self, steps: [Step<K, R>], from: K, to: K) {
       earlier = steps[..steps.size - 1]
       @follow(earlier, from, last.start())
       laws.turned_around(
-        last.statement.relation,
+        ideal(last.statement.relation),
         @to_root(last.statement.from),
         @to_root(last.statement.to),
       )
       laws.in_a_row(
         composed(earlier),
-        last.relation(),
+        ideal_of(last),
         @to_root(from),
         @to_root(last.start()),
         @to_root(to),
@@ -75,11 +85,14 @@ proof fn DisjointSets.follow(self, steps: [Step<K, R>], from: K, to: K) {
 
 // The forest implies only one relation between two keys.
 proof fn DisjointSets.implies_one(self, from: K, to: K, a: R, b: R) {
-  claim if is_lawful<R>() and @implies(from, to, a) and @implies(from, to, b) { identical(a, b) }
+  claim if is_lawful<R>() and @implies(from, to, ideal(a)) and @implies(from, to, ideal(b)) {
+    identical(a, b)
+  }
 
   // Each of them is the one solution of the same equation.
-  laws.solved(a, @to_root(from), @to_root(to))
-  laws.solved(b, @to_root(from), @to_root(to))
+  laws.solved(ideal(a), @to_root(from), @to_root(to))
+  laws.solved(ideal(b), @to_root(from), @to_root(to))
+  laws.same_relations(a, b)
 }
 
 // Whether the anchor of the key's group gives it this value.
@@ -106,19 +119,22 @@ spec fn DisjointSets.is_anchored(self, key: K) -> Bool {
 }
 
 // A relation that the forest implies takes one key's value to the other's.
-proof fn DisjointSets.carry(self, from: K, to: K, relation: R, value: R.Value) {
-  claim if is_lawful<R>() and @implies(from, to, relation) and @has_value(from, value) {
-    @has_value(to, relation.apply(value))
+proof fn DisjointSets.carry(self, from: K, to: K, relation: R, value: R.Value, moved: R.Value) {
+  claim if is_lawful<R>()
+      and @implies(from, to, ideal(relation))
+      and @has_value(from, value)
+      and takes(relation, value, moved) {
+    @has_value(to, moved)
   }
 
-  laws.applied(relation, value)
-  laws.carried(relation, @to_root(to), @to_root(from), value)
+  laws.carried(ideal(relation), @to_root(to), @to_root(from), ideal_value<R>(value))
 }
 
 proof fn DisjointSets.has_one_value(self, key: K, a: R.Value, b: R.Value) {
   claim if is_lawful<R>() and @has_value(key, a) and @has_value(key, b) { identical(a, b) }
 
-  laws.kept_apart(@to_root(key), a, b)
+  laws.kept_apart(@to_root(key), ideal_value<R>(a), ideal_value<R>(b))
+  laws.same_values<R>(a, b)
 }
 
 // The sets agree with any derivation from accepted statements.
@@ -128,7 +144,10 @@ proof fn DisjointSets.derive(self, derivation: Derivation<K, R>, key: K) {
   }
 
   @follow(derivation.chain.steps, derivation.anchor.key, key)
-  @carry(derivation.anchor.key, key, derivation.chain.relation, derivation.anchor.value)
+  @carry(
+    derivation.anchor.key, key, derivation.chain.relation, derivation.anchor.value,
+    derivation.value,
+  )
 }
 
 // Whether the statement's keys have these values, and it takes the one to the other.
@@ -142,13 +161,13 @@ spec fn DisjointSets.fits(
 
   @has_value(statement.from, from_value)
     and @has_value(statement.to, to_value)
-    and identical(moved(statement.relation, from_value), to_value)
+    and takes(statement.relation, from_value, to_value)
 }
 
 // Whether a statement can be accepted.
 spec fn DisjointSets.allows(self, statement: Statement<K, R>) -> Bool {
   Statement { from, to, relation } = statement
-  if @connects(from, to) { return @implies(from, to, relation) }
+  if @connects(from, to) { return @implies(from, to, ideal(relation)) }
   if not (is_lawful<R>() and @is_anchored(from) and @is_anchored(to)) { return true }
   any from_value: R.Value {
     any to_value: R.Value { @fits(statement, from_value, to_value) }
@@ -179,7 +198,7 @@ proof fn DisjointSets.anchors_meet(
   to_value: R.Value,
 ) {
   require @keys.position(statement.from) == start and @keys.position(statement.to) == end
-  require joined.keeps_values_of(@forest) and joined.implies(start, end, statement.relation)
+  require joined.keeps_values_of(@forest) and joined.implies(start, end, ideal(statement.relation))
   claim if is_lawful<R>() and @fits(statement, from_value, to_value) {
     agree(@keys, joined, @anchors[@forest.roots[start]], @anchors[@forest.roots[end]])
   }
@@ -189,7 +208,12 @@ proof fn DisjointSets.anchors_meet(
     (first, second) = (@anchors[@forest.roots[start]].anchor, @anchors[@forest.roots[end]].anchor)
     prove joined.agrees(start, from_value, @keys.position(first.key) else never, first.value)
     prove joined.agrees(end, to_value, @keys.position(second.key) else never, second.value)
-    laws.carried(statement.relation, joined.to_roots[end], joined.to_roots[start], from_value)
+    laws.carried(
+      ideal(statement.relation),
+      joined.to_roots[end],
+      joined.to_roots[start],
+      ideal_value<R>(from_value),
+    )
   }
 }
 

@@ -14,6 +14,9 @@ pub Offset is Relation {
   fn then(self, next: Offset) -> Offset { Offset { amount: @amount.add(next.amount) } }
   fn inverse(self) -> Offset { Offset { amount: @amount.neg() } }
   fn apply(self, value: Integer) -> Integer { value.add(@amount) }
+
+  spec fn whole_amount(self) -> Int { @amount.value() }
+  spec fn whole_value(value: Integer) -> Int { value.value() }
 }
 
 pub Offset is Shown {
