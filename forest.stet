@@ -4,6 +4,9 @@
 // Paths are never compressed, which lets a question be answered without changing anything, and
 // keeps each link as a record of the statement that made it.
 
+part proofs/forest
+
+import cost
 import ./evidence { Statement, Step, ideal_of, leads }
 import ./ideal { Form, Ideal, ideal, ideal_value }
 import ./laws { adds_up }
@@ -40,6 +43,15 @@ pub type Forest<R: Relation> {
     }
   }
   claim every root in @roots { root < @nodes.size and @nodes[root].link is none }
+  // A root's size counts its tree, and each link leads to at least twice the size.
+  claim every node in 0..@nodes.size {
+    1 <= @nodes[node].size <= @nodes.size
+      and if @nodes[node].link is some(link) {
+        2 * @nodes[node].size <= @nodes[link.parent].size
+      } else {
+        @nodes[node].size == @roots.count_of(node)
+      }
+  }
 
 pub fn Forest.new() -> Forest<R> {
   claim result.roots.size == 0
@@ -60,15 +72,17 @@ pub fn Forest.add(edit self) {
 }
 
 pub fn Forest.root(self, node: Size) -> Size {
-  claim node < @roots.size and result == @roots[node]
+  require node < @nodes.size
+  claim result == @roots[node]
+
+  // It climbs at most log2(n) links.
+  claim 1 << cost.steps() <= 2 * @nodes.size
 
   var at = node
   while @nodes[at].link is some(link) {
-    invariant if node < @nodes.size {
-      at < @nodes.size and @roots[at] == @roots[node]
-    } else {
-      at == node
-    }
+    invariant at < @nodes.size and @roots[at] == @roots[node]
+    invariant 1 << cost.steps() <= @nodes[at].size
+    decreases @nodes.size - @nodes[at].size
 
     at = link.parent
   }
@@ -97,7 +111,8 @@ fn Forest.to_root(self, node: Size) -> R {
   proof laws.by_identity(@to_roots[node])
   var at = node, total = R.identity()
   while @nodes[at].link is some(link) {
-    invariant adds_up(ideal(total), @to_roots[at], @to_roots[node])
+    invariant at < @nodes.size and adds_up(ideal(total), @to_roots[at], @to_roots[node])
+    decreases @nodes.size - @nodes[at].size
 
     proof laws.real_then(total, link.to_parent)
     proof laws.in_a_row(
@@ -197,7 +212,7 @@ pub fn Forest.join(edit self, number: Size, take statement: Statement<Size, R>) 
   }
 
   @to_roots = proof_only(after)
-  @roots = proof_only(@roots.map(root => if root == child { parent } else { root }))
+  @roots = proof_only(merged(@roots, child, parent))
   @nodes[parent].size += @nodes[child].size
   @nodes[child].link = Link { parent, to_parent, cause }
   @next.swap(child, parent)  // This splices the two rings into one.
@@ -344,27 +359,4 @@ pub spec fn Forest.has_cause(self, step: Step<Size, R>) -> Bool {
       and cause.number == step.number
       and identical(cause.statement, step.statement)
   }
-}
-
-// The relations to the roots, once the root `child` has a parent.
-spec fn rerooted<R: Relation>(
-  roots: [Size],
-  to_roots: [Ideal<R>],
-  child: Size,
-  to_parent: Ideal<R>,
-) -> [Ideal<R>] {
-  opaque
-
-  require roots.size == to_roots.size
-  claim result.size == roots.size
-  claim every node, root in roots {
-    if root == child {
-      adds_up(to_roots[node], to_parent, result[node])
-    } else {
-      identical(result[node], to_roots[node])
-    }
-  }
-
-  range_list(0, roots.size)
-    .map(node => if roots[node] == child { to_roots[node].then(to_parent) } else { to_roots[node] })
 }
