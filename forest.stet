@@ -4,7 +4,7 @@
 // Paths are never compressed, which lets a question be answered without changing anything, and
 // keeps each link as a record of the statement that made it.
 
-part proofs/forest
+part proofs/forest, proofs/rings
 
 import cost
 import ./evidence { Statement, Step, ideal_of, leads }
@@ -31,6 +31,7 @@ pub type Forest<R: Relation> {
   // What climbing from each node would find: its root, and the relation that leads there.
   pub readonly roots: ProofOnly<List<Size>>,
   pub readonly to_roots: ProofOnly<List<Ideal<R>>>,
+  rings: ProofOnly<Rings>,
 }
   claim @roots.size == @nodes.size and @to_roots.size == @nodes.size
   claim every node in 0..@nodes.size {
@@ -52,11 +53,18 @@ pub type Forest<R: Relation> {
         @nodes[node].size == @roots.count_of(node)
       }
   }
+  claim @rings.describes(@next, @roots)
 
 pub fn Forest.new() -> Forest<R> {
   claim result.roots.size == 0
 
-  Forest { nodes: [], next: [], roots: proof_only([]), to_roots: proof_only([]) }
+  Forest {
+    nodes: [],
+    next: [],
+    roots: proof_only([]),
+    to_roots: proof_only([]),
+    rings: proof_only(Rings { places: [] }),
+  }
 }
 
 // Adds a node in a tree of its own.
@@ -65,6 +73,8 @@ pub fn Forest.add(edit self) {
   claim identical(@to_roots, old @to_roots + [Ideal<R>.identity()])
   claim every node in 0..@roots.size { identical(@cause(node), (old self).cause(node)) }
 
+  proof @rings.keeps_up_with_add(@next, @roots)
+  @rings = proof_only(@rings.added())
   @roots = proof_only(@roots + [@nodes.size])
   @to_roots = proof_only(@to_roots + [Ideal<R>.identity()])
   @next.push(@nodes.size)
@@ -92,10 +102,48 @@ pub fn Forest.root(self, node: Size) -> Size {
 
 // All the nodes that are in a tree with this one, in increasing order.
 pub fn Forest.members(self, node: Size) -> List<Size> {
+  require node < @nodes.size
+  claim every member in result { member < @roots.size and @roots[member] == @roots[node] }
+  claim every other, root in @roots {
+    if root == @roots[node] { result.has(other) }
+  }
+
+  claim every j in 0..result.size {
+    every i in 0..j { result[i] < result[j] }
+  }
+
+  proof @rings.goes_on(@next, @roots, node, node)
   var members: List<Size> = [node], at = @next[node]
   while at != node {
+    spec passed = if at == node {
+      @rings.length(@roots, node)
+    } else {
+      @rings.distance(@roots, node, at)
+    }
+
+    invariant at < @roots.size and @roots[at] == @roots[node] and members.size == passed
+    invariant every i, member in members {
+      member < @roots.size
+        and @roots[member] == @roots[node]
+        and @rings.distance(@roots, node, member) == i
+    }
+
+    decreases @rings.length(@roots, node) - members.size
+
+    proof @rings.goes_on(@next, @roots, node, at)
     members.push(at)
     at = @next[at]
+  }
+
+  prove every other, root in @roots {
+    if root == @roots[node] { members.has(other) }
+  } by {
+    @rings.tells_apart(@next, @roots, node, other, other)
+    @rings.tells_apart(@next, @roots, node, other, members[@rings.distance(@roots, node, other)])
+  }
+
+  prove every j in 0..members.size {
+    every i in 0..j { members[i] != members[j] }
   }
 
   members.sort()
@@ -212,6 +260,8 @@ pub fn Forest.join(edit self, number: Size, take statement: Statement<Size, R>) 
   }
 
   @to_roots = proof_only(after)
+  proof @rings.keeps_up_with_join(@next, @roots, child, parent)
+  @rings = proof_only(@rings.spliced(@roots, child, parent))
   @roots = proof_only(merged(@roots, child, parent))
   @nodes[parent].size += @nodes[child].size
   @nodes[child].link = Link { parent, to_parent, cause }

@@ -327,6 +327,15 @@ pub fn DisjointSets.is_connected(self, from: read K, to: read K) -> Bool {
 // The keys that are connected to this one, itself included, in the order that they were first
 // named.
 pub fn DisjointSets.group(self, key: read K) -> List<K> {
+  claim every other: K { result.has(other) == @connects(key, other) }
+  claim every j in 0..result.size {
+    every i in 0..j {
+      @keys.position(result[i]) is some(earlier)
+        and @keys.position(result[j]) is some(later)
+        and earlier < later
+    }
+  }
+
   node = @keys.position(key) else return [key]
   @forest.members(node).map(member => @keys.key_at(member))
 }

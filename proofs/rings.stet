@@ -1,0 +1,93 @@
+// Why following `next` goes once around a tree.
+
+part of forest
+
+// Numbers each tree's nodes from 0 in the order of its ring, so that the root is last.
+spec data Rings { places: List<Int> }
+
+spec fn Rings.describes(self, next: [Size], roots: [Size]) -> Bool {
+  opaque
+
+  next.size == roots.size
+    and @places.size == roots.size
+    and (every node, root in roots {
+      root < roots.size
+        and roots[root] == root
+        and 0 <= @places[node] <= @places[root]
+        and next[node] < roots.size
+        and roots[next[node]] == root
+        and @places[next[node]] == if node == root { 0 } else { @places[node] + 1 }
+    })
+    and every a in 0..roots.size {
+      every b in 0..roots.size {
+        if roots[a] == roots[b] and @places[a] == @places[b] { a == b }
+      }
+    }
+}
+
+spec fn Rings.added(self) -> Rings { Rings { places: @places + [0] } }
+
+proof fn Rings.keeps_up_with_add(self, next: [Size], roots: [Size]) {
+  require @describes(next, roots) and roots.size <= Size.max_items()
+  claim next.size == roots.size and @added().describes(next + [roots.size], roots + [roots.size])
+}
+
+// Swapping two roots' `next` puts the child's whole ring before the parent's.
+spec fn Rings.spliced(self, roots: [Size], child: Size, parent: Size) -> Rings {
+  opaque
+
+  claim result.places.size == roots.size
+  claim every node, root in roots {
+    result.places[node] == @place(node) + if root == parent { @place(child) + 1 } else { 0 }
+  }
+
+  Rings {
+    places: range_list(0, roots.size)
+      .map(node => @place(node) + if roots[node] == parent { @place(child) + 1 } else { 0 }),
+  }
+}
+
+proof fn Rings.keeps_up_with_join(self, next: [Size], roots: [Size], child: Size, parent: Size) {
+  require @describes(next, roots) and child != parent
+  require roots.get(child) == child and roots.get(parent) == parent
+  claim next.size == roots.size
+    and @spliced(roots, child, parent).describes(
+      next.with_item_at(child, next[parent]).with_item_at(parent, next[child]),
+      merged(roots, child, parent),
+    )
+
+  unfold @describes(next, roots)
+}
+
+spec fn Rings.place(self, node: Int) -> Int { @places.get(node) else 0 }
+
+spec fn Rings.length(self, roots: [Size], node: Size) -> Int {
+  @place(roots.get(node) else node) + 1
+}
+
+// How many times `next` has to be followed to get from one node of a ring to another.
+spec fn Rings.distance(self, roots: [Size], from: Size, to: Size) -> Int {
+  ahead = @place(to) - @place(from)
+  if ahead < 0 { ahead + @length(roots, from) } else { ahead }
+}
+
+// The next node is one further from the start, unless the ring has come full circle.
+proof fn Rings.goes_on(self, next: [Size], roots: [Size], start: Size, at: Size) {
+  require @describes(next, roots) and start < roots.size and roots.get(at) == roots[start]
+  claim next.get(at) is some(following)
+    and roots.get(following) == roots[start]
+    and @distance(roots, start, at) < @length(roots, start)
+    and @distance(roots, start, at) + 1
+      == if following == start { @length(roots, start) } else { @distance(roots, start, following) }
+
+  unfold @describes(next, roots)
+}
+
+proof fn Rings.tells_apart(self, next: [Size], roots: [Size], start: Size, a: Size, b: Size) {
+  require @describes(next, roots) and start < roots.size
+  require roots.get(a) == roots[start] and roots.get(b) == roots[start]
+  claim 0 <= @distance(roots, start, a) < @length(roots, start)
+  claim if @distance(roots, start, a) == @distance(roots, start, b) { a == b }
+
+  unfold @describes(next, roots)
+}
