@@ -4,7 +4,7 @@
 // Paths are never compressed, which lets a question be answered without changing anything, and
 // keeps each link as a record of the statement that made it.
 
-part proofs/forest, proofs/rings
+part proofs/forest, proofs/history, proofs/rings
 
 import cost
 import ./evidence { Statement, Step, ideal_of, leads }
@@ -28,10 +28,13 @@ pub type Forest<R: Relation> {
   nodes: List<Node<R>>,
   // Following `next` from any node goes once around its tree.
   next: List<Size>,
+  // The number of the statement that made the newest link, or -1 if there's none.
+  pub readonly newest: Int,
   // What climbing from each node would find: its root, and the relation that leads there.
   pub readonly roots: ProofOnly<List<Size>>,
   pub readonly to_roots: ProofOnly<List<Ideal<R>>>,
   rings: ProofOnly<Rings>,
+  history: ProofOnly<History>,
 }
   claim @roots.size == @nodes.size and @to_roots.size == @nodes.size
   claim every node in 0..@nodes.size {
@@ -54,26 +57,30 @@ pub type Forest<R: Relation> {
       }
   }
   claim @rings.describes(@next, @roots)
+  claim @history.is_consistent(@roots, @newest) and @history.explains(@nodes, @roots)
 
 pub fn Forest.new() -> Forest<R> {
-  claim result.roots.size == 0
+  claim result.roots.size == 0 and result.newest == -1
 
   Forest {
     nodes: [],
     next: [],
+    newest: -1,
     roots: proof_only([]),
     to_roots: proof_only([]),
     rings: proof_only(Rings { places: [] }),
+    history: proof_only(History { times: [] }),
   }
 }
 
 // Adds a node in a tree of its own.
 pub fn Forest.add(edit self) {
-  claim @roots == old @roots + [old @roots.size]
+  claim @roots == old @roots + [old @roots.size] and @newest == old @newest
   claim identical(@to_roots, old @to_roots + [Ideal<R>.identity()])
   claim every node in 0..@roots.size { identical(@cause(node), (old self).cause(node)) }
 
   proof @rings.keeps_up_with_add(@next, @roots)
+  proof @history.keeps_up_with_add(@nodes, @roots, @newest)
   @rings = proof_only(@rings.added())
   @roots = proof_only(@roots + [@nodes.size])
   @to_roots = proof_only(@to_roots + [Ideal<R>.identity()])
@@ -201,8 +208,9 @@ pub fn Forest.join(edit self, number: Size, take statement: Statement<Size, R>) 
   spec from = (old statement).from
   spec to = (old statement).to
   require statement.from < @nodes.size and statement.to < @nodes.size
+  require number > @newest
 
-  claim @roots.size == old @roots.size
+  claim @roots.size == old @roots.size and @newest == number
   claim result == (old @roots)[from] or result == (old @roots)[to]
   claim every node, root in old @roots {
     @roots[node]
@@ -259,12 +267,28 @@ pub fn Forest.join(edit self, number: Size, take statement: Statement<Size, R>) 
     laws.turned_around(ideal(cause.statement.relation), after[from], after[to])
   }
 
+  spec new_cause = cause
+  @newest = number
+  @history = proof_only(@history.joined(@roots, number))
   @to_roots = proof_only(after)
   proof @rings.keeps_up_with_join(@next, @roots, child, parent)
   @rings = proof_only(@rings.spliced(@roots, child, parent))
   @roots = proof_only(merged(@roots, child, parent))
   @nodes[parent].size += @nodes[child].size
   @nodes[child].link = Link { parent, to_parent, cause }
+  proof {
+    (old @history).stays_consistent(old @roots, old @newest, child, parent, number)
+    (old @history).keeps_up_with_join(
+      old @nodes,
+      @nodes,
+      old @roots,
+      old @newest,
+      child,
+      parent,
+      new_cause,
+    )
+  }
+
   @next.swap(child, parent)  // This splices the two rings into one.
   parent
 }
@@ -293,7 +317,10 @@ fn Forest.bridge(self, step: Step<Size, R>) -> R {
 //
 // The statement that first connected them is on the way, and splits it into two shorter ways: up to
 // its start, and on from its end. The second waits on a stack, since a way can be very long.
-pub fn Forest.path(self, from: Size, to: Size) -> List<Step<Size, R>> {
+internal fn Forest.path(self, from: Size, to: Size) -> List<Step<Size, R>> {
+  proved require @connects(from, to)
+  claim terminates
+  claim never panics
   claim leads(result, from, to)
   claim every step in result { @has_cause(step) }
 
@@ -308,8 +335,17 @@ pub fn Forest.path(self, from: Size, to: Size) -> List<Step<Size, R>> {
       leg.goal == if i > 0 { postponed[i - 1].first.start() } else { to }
     }
 
+    invariant @connects(at, goal)
+    invariant every leg in postponed {
+      @connects(leg.first.end(), leg.goal) and @connects(leg.first.start(), leg.goal)
+    }
+
+    decreases @history.work(at, goal)
+      + postponed.sum(leg => @history.work(leg.first.end(), leg.goal))
+
     if at != goal {
       first = @first_connection(at, goal)
+      proof @history.splits(at, first.start(), first.end(), goal)
       start = first.start()
       postponed.push(Leg { first, goal })
       goal = start
@@ -329,16 +365,28 @@ type Leg<R: Relation> { first: Step<Size, R>, goal: Size }
 // That's the newest link between them. Links get newer toward the root, so if the older one is
 // always climbed first, the two climbs meet just after it.
 fn Forest.first_connection(self, from: Size, to: Size) -> Step<Size, R> {
+  proved require @connects(from, to) and from != to
   claim @has_cause(result)
+  claim @connects(from, result.start()) and @connects(from, result.end())
+  claim -1 <= @history.time(from, result.start()) < @history.time(from, to)
+  claim -1 <= @history.time(result.end(), to) < @history.time(from, to)
 
   var near = from, far = to
   loop {
+    invariant near != far and @connects(from, near) and @connects(from, far)
+    invariant @is_before_links(@history.time(from, near), near, far)
+    invariant @is_before_links(@history.time(to, far), near, far)
+    decreases 2 * @nodes.size - @nodes[near].size - @nodes[far].size
+
     if @is_linked_earlier(near, far) {
       link = @nodes[near].link else never
+      proof @climbs(from, near, to, far)
       if link.parent == far { return link.cause }
       near = link.parent
     } else {
       link = @nodes[far].link else panic("the two nodes are in one tree")
+      proof @climbs(to, far, from, near)
+      proof @history.is_symmetric(@roots, @newest, from, to)
       if link.parent == near {
         return Step { ..link.cause, is_reversed: not link.cause.is_reversed }
       }
@@ -355,6 +403,8 @@ fn Forest.is_linked_earlier(self, node: Size, other: Size) -> Bool {
 }
 
 // The claims are written in these terms.
+
+pub spec fn Forest.connects(self, a: Int, b: Int) -> Bool { in_one_tree(@roots, a, b) }
 
 pub spec fn Forest.implies(self, from: Int, to: Int, relation: Ideal<R>) -> Bool {
   0 <= from < @roots.size

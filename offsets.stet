@@ -40,6 +40,7 @@ pub type DisjointSets<K: Key + Owned + Copy, R: Relation> {
   accepted: ProofOnly<List<Fact<K, R>>>,
 }
   claim @accepted.size == @statement_count and @forest.roots.size == @keys.size
+  claim @forest.newest < @statement_count
   // The forest implies each accepted relation, and each of its links was made by one.
   claim every fact in @accepted {
     if fact is :relation(statement) { reflects(@keys, @forest, statement) }
