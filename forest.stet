@@ -8,7 +8,7 @@ part proofs/forest, proofs/history, proofs/rings
 
 import cost
 import ./evidence { Statement, Step, ideal_of, leads }
-import ./ideal { Form, Ideal, ideal, ideal_value }
+import ./ideal { Ideal, ideal, ideal_value }
 import ./laws { adds_up }
 import ./relation { Relation, is_lawful }
 
@@ -238,29 +238,25 @@ pub fn Forest.join(edit self, number: Size, take statement: Statement<Size, R>) 
   to_parent = @bridge(cause)
   spec before = @to_roots
   spec after = rerooted(@roots, @to_roots, child, ideal(to_parent))
-  prove every a in 0..@roots.size {
-    every b in 0..@roots.size {
-      every relation: R {
-        if @roots[a] == @roots[b] and adds_up(ideal(relation), before[b], before[a]) {
-          adds_up(ideal(relation), after[b], after[a])
-        }
-      }
-    }
-  } by {
-    laws.extended(ideal(relation), before[a], before[b], ideal(to_parent), after[a], after[b])
-  }
-
-  prove every node in 0..@roots.size {
-    every value: Form<R.Value> {
-      if is_lawful<R>() and @roots[node] == child {
-        identical(after[node].apply(value), ideal(to_parent).apply(before[node].apply(value)))
-      }
-    }
-  } by {
-    laws.carried(before[node], ideal(to_parent), after[node], value)
-  }
-
+  proof rerooting_keeps_answers(@roots, before, child, parent, ideal(to_parent))
   prove adds_up(ideal(to_parent), after[parent], after[child]) by { laws.cancel(ideal(to_parent)) }
+
+  prove every node in 0..@nodes.size {
+    if @nodes[node].link is some(link) {
+      adds_up(ideal(link.to_parent), after[link.parent], after[node])
+    }
+  } by {
+    if @nodes[node].link is some(link) {
+      laws.extended(
+        ideal(link.to_parent),
+        before[node],
+        before[link.parent],
+        ideal(to_parent),
+        after[node],
+        after[link.parent],
+      )
+    }
+  }
 
   prove adds_up(ideal(cause.statement.relation), after[to], after[from]) by {
     laws.bridged(ideal_of(cause), before[cause.start()], before[cause.end()], after[cause.start()])
@@ -407,46 +403,34 @@ fn Forest.is_linked_earlier(self, node: Size, other: Size) -> Bool {
 pub spec fn Forest.connects(self, a: Int, b: Int) -> Bool { in_one_tree(@roots, a, b) }
 
 pub spec fn Forest.implies(self, from: Int, to: Int, relation: Ideal<R>) -> Bool {
-  0 <= from < @roots.size
-    and 0 <= to < @roots.size
-    and @roots[from] == @roots[to]
-    and adds_up(relation, @to_roots[to], @to_roots[from])
+  @view().implies(from, to, relation)
 }
 
-// Whether two nodes are in one tree, and these values of theirs give its root the same value.
 pub spec fn Forest.agrees(self, a: Int, a_value: R.Value, b: Int, b_value: R.Value) -> Bool {
-  0 <= a < @roots.size
-    and 0 <= b < @roots.size
-    and @roots[a] == @roots[b]
-    and if is_lawful<R>() {
-      identical(
-        @to_roots[a].apply(ideal_value<R>(a_value)),
-        @to_roots[b].apply(ideal_value<R>(b_value)),
-      )
-    }
+  @view().agrees(a, a_value, b, b_value)
 }
 
 pub spec fn Forest.keeps_relations_of(self, before: Forest<R>) -> Bool {
-  every a in 0..@roots.size {
-    every b in 0..@roots.size {
-      every relation: R {
-        if before.implies(a, b, ideal(relation)) { @implies(a, b, ideal(relation)) }
-      }
-    }
-  }
+  @view().keeps_relations_of(before.view())
 }
 
 pub spec fn Forest.keeps_values_of(self, before: Forest<R>) -> Bool {
-  @roots.size == before.roots.size and every a in 0..@roots.size {
-    every b in 0..@roots.size {
-      every a_value: R.Value {
-        every b_value: R.Value {
-          if before.agrees(a, a_value, b, b_value) { @agrees(a, a_value, b, b_value) }
-        }
-      }
-    }
-  }
+  @view().keeps_values_of(before.view())
 }
+
+pub proof fn Forest.still_agrees(
+  self,
+  before: Forest<R>,
+  a: Int,
+  a_value: R.Value,
+  b: Int,
+  b_value: R.Value,
+) {
+  require @keeps_values_of(before)
+  claim if before.agrees(a, a_value, b, b_value) { @agrees(a, a_value, b, b_value) }
+}
+
+spec fn Forest.view(self) -> View<R> { View { roots: @roots, to_roots: @to_roots } }
 
 pub spec fn Forest.cause(self, node: Int) -> Step<Size, R>? {
   if 0 <= node < @nodes.size and @nodes[node].link is some(link) { link.cause } else { none }

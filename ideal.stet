@@ -28,36 +28,43 @@ pub spec fn ideal_value<R: Relation>(value: R.Value) -> Form<R.Value> {
 pub spec fn Ideal.identity() -> Ideal<R> {
   opaque
 
-  Ideal { form: if always_keeps_laws<R>() { :stored(R.identity()) } else { :whole(0) } }
+  if always_keeps_laws<R>() and R.identity() returns identity {
+    return Ideal { form: :stored(identity) }
+  }
+
+  Ideal { form: :whole(0) }
 }
 
 pub spec fn Ideal.then(self, next: Ideal<R>) -> Ideal<R> {
   opaque
 
-  match (@form, next.form) {
-    (:stored(a), :stored(b)) => Ideal { form: :stored(a.then(b)) }
-    (:whole(a), :whole(b)) => Ideal { form: :whole(a + b) }
-    else => never
+  if @form is :stored(a) and next.form is :stored(b) and a.then(b) returns both {
+    return Ideal { form: :stored(both) }
   }
+
+  if @form is :whole(a) and next.form is :whole(b) { Ideal { form: :whole(a + b) } } else { never }
 }
 
 pub spec fn Ideal.inverse(self) -> Ideal<R> {
   opaque
 
-  match @form {
-    :stored(relation) => Ideal { form: :stored(relation.inverse()) }
-    :whole(amount) => Ideal { form: :whole(-amount) }
+  if @form is :stored(relation) and relation.inverse() returns inverse {
+    return Ideal { form: :stored(inverse) }
   }
+
+  if @form is :whole(amount) { Ideal { form: :whole(-amount) } } else { never }
 }
 
 pub spec fn Ideal.apply(self, value: Form<R.Value>) -> Form<R.Value> {
   opaque
 
-  match (@form, value) {
-    (:stored(relation), :stored(stored)) => :stored(relation.apply(stored))
-    (:whole(amount), :whole(number)) => :whole(number + amount)
-    else => value
+  if @form is :stored(relation)
+      and value is :stored(stored)
+      and relation.apply(stored) returns moved {
+    return :stored(moved)
   }
+
+  if @form is :whole(amount) and value is :whole(number) { :whole(number + amount) } else { value }
 }
 
 // Whether the relation takes the one value to the other.

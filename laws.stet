@@ -23,7 +23,11 @@ pub proof fn cancel<R: Relation>(a: Ideal<R>) {
   }
 }
 
-pub proof fn by_identity<R: Relation>(a: Ideal<R>) { claim adds_up(Ideal<R>.identity(), a, a) }
+pub proof fn by_identity<R: Relation>(a: Ideal<R>) {
+  claim adds_up(Ideal<R>.identity(), a, a)
+
+  cancel(a)
+}
 
 // Two relations in a row do what their composition does.
 pub proof fn in_a_row<R: Relation>(
@@ -45,7 +49,12 @@ pub proof fn turned_around<R: Relation>(relation: Ideal<R>, start: Ideal<R>, end
     adds_up(relation, end, start) == adds_up(relation.inverse(), start, end)
   }
 
+  // Each side is the other, with the relation or its inverse done first.
+  regroup(relation.inverse(), relation, end)
+  regroup(relation, relation.inverse(), start)
   cancel(relation)
+  cancel(start)
+  cancel(end)
 }
 
 // Exactly one relation makes up the difference between two others.
@@ -54,8 +63,12 @@ pub proof fn solved<R: Relation>(relation: Ideal<R>, start: Ideal<R>, end: Ideal
     adds_up(relation, end, start) == identical(relation, start.then(end.inverse()))
   }
 
+  // Each side is the other, with `end` or its inverse done last.
   regroup(start, end.inverse(), end)
+  regroup(relation, end, end.inverse())
   cancel(relation)
+  cancel(start)
+  cancel(end)
 }
 
 // Moving the root keeps the relation between two nodes.
@@ -72,6 +85,8 @@ pub proof fn extended<R: Relation>(
       and adds_up(end, more, new_end) {
     adds_up(relation, new_end, new_start)
   }
+
+  regroup(relation, end, more)
 }
 
 // The link between two roots that gives two of their nodes the stated relation.
@@ -88,6 +103,7 @@ pub proof fn bridged<R: Relation>(
   regroup(start.inverse(), relation, end)
   regroup(start, start.inverse(), relation.then(end))
   cancel(start)
+  cancel(relation.then(end))
 }
 
 pub proof fn carried<R: Relation>(

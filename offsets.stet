@@ -62,6 +62,8 @@ pub type DisjointSets<K: Key + Owned + Copy, R: Relation> {
 type NumberedAnchor<K: Owned, R: Relation> { number: Size, anchor: Anchor<K, R> }
 
 pub fn DisjointSets.new() -> DisjointSets<K, R> {
+  claim terminates
+  claim never panics
   claim result.accepted.size == 0
 
   DisjointSets {
@@ -141,8 +143,15 @@ fn DisjointSets.accept(edit self, statement: Statement<K, R>, start: Size, end: 
     }
   }
 
-  @statement_count += 1
+  count_statement(edit @statement_count)
   @accepted = proof_only(@accepted + [:relation(statement)])
+}
+
+// This overflows after 2^56 statements.
+fn count_statement(edit count: Size) {
+  claim count == old count + 1
+
+  count += 1
 }
 
 // Leaves the earlier anchor of two joined groups at their root.
@@ -214,7 +223,7 @@ pub fn DisjointSets.anchor(edit self, key: read K, value: R.Value) -> ignorable 
   node = @add_key(key)
   root = @forest.root(node)
   if not @anchors.has(root) { @anchors[root] = NumberedAnchor { number, anchor } }
-  @statement_count += 1
+  count_statement(edit @statement_count)
   @accepted = proof_only(@accepted + [:anchor(stated)])
   number
 }
@@ -249,6 +258,9 @@ inline fn DisjointSets.add_key(edit self, key: read K) -> Size {
 // The relation that takes the value of `from` to the value of `to`, or none if they aren't
 // connected.
 pub fn DisjointSets.relation(self, from: read K, to: read K) -> R? {
+  claim terminates
+  claim never panics
+
   // What was accepted stays true.
   claim every fact in @accepted {
     if is_lawful<R>()
@@ -284,6 +296,8 @@ pub fn DisjointSets.relation(self, from: read K, to: read K) -> R? {
 
 // The same answer as `relation`, with the statements that prove it.
 pub fn DisjointSets.explain(self, from: read K, to: read K) -> Chain<K, R>? {
+  claim terminates
+  claim never panics
   claim (result is not none) == (@relation(from, to) is not none)
   claim if result is some(chain) { identical(@relation(from, to), some(chain.relation)) }
   claim if result is some(chain) and is_lawful<R>() { proves_relation(@accepted, chain, from, to) }
@@ -317,6 +331,8 @@ fn DisjointSets.with_keys(self, step: Step<Size, R>) -> Step<K, R> {
 
 // Whether a chain of accepted statements leads from one key to the other.
 pub fn DisjointSets.is_connected(self, from: read K, to: read K) -> Bool {
+  claim terminates
+  claim never panics
   claim if @relation(from, to) returns known { result == (known is not none) }
 
   if from == to { return true }
@@ -328,6 +344,8 @@ pub fn DisjointSets.is_connected(self, from: read K, to: read K) -> Bool {
 // The keys that are connected to this one, itself included, in the order that they were first
 // named.
 pub fn DisjointSets.group(self, key: read K) -> List<K> {
+  claim terminates
+  claim never panics
   claim every other: K { result.has(other) == @connects(key, other) }
   claim every j in 0..result.size {
     every i in 0..j {
@@ -343,6 +361,9 @@ pub fn DisjointSets.group(self, key: read K) -> List<K> {
 
 // The group of every key that an accepted statement names, ordered by their first keys.
 pub fn DisjointSets.groups(self) -> List<List<K>> {
+  claim terminates
+  claim never panics
+
   var by_root = Map<Size, List<K>>()
   for node in 0..@keys.size {
     by_root.get_or_insert(@forest.root(node), []).push(@keys.key_at(node))
@@ -353,6 +374,9 @@ pub fn DisjointSets.groups(self) -> List<List<K>> {
 
 // The key's value, or none if its group has no anchor.
 pub fn DisjointSets.value(self, key: read K) -> R.Value? {
+  claim terminates
+  claim never panics
+
   // An accepted anchor stays true.
   claim every fact in @accepted {
     if is_lawful<R>() and fact is :anchor(anchor) and anchor.key == key {
@@ -388,6 +412,8 @@ pub fn DisjointSets.value(self, key: read K) -> R.Value? {
 // The same answer as `value`, with the statements that prove it. They start from the earliest
 // anchor in the key's group.
 pub fn DisjointSets.explain_value(self, key: read K) -> Derivation<K, R>? {
+  claim terminates
+  claim never panics
   claim if @value(key) returns known { identical(result?.value, known) }
   claim if result is some(derivation) and is_lawful<R>() {
     proves_value(@accepted, derivation, key)

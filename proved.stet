@@ -1,10 +1,12 @@
-// The package's claims are made for relations that keep the laws. These two of its own do, and
-// relations/permutation.stet shows it for the third.
+// The package's claims are made for relations that keep the laws. Its own three do, and so the
+// claims hold of them with no condition.
 
 import big { Integer }
-import ./relation { broken_law, is_lawful }
+import ./offsets { DisjointSets }
+import ./relation { Relation, broken_law, is_lawful }
 import ./relations/offset { Offset }
 import ./relations/parity { Parity }
+import ./relations/permutation { Permutation, permutations_are_lawful }
 
 pub proof fn parities_are_lawful() { claim is_lawful<Parity>() }
 
@@ -26,4 +28,73 @@ proof fn equal_by_value() {
   } by {
     x.equals_by_value(y)
   }
+}
+
+// Makes every call on any sets, so that each one's claims are proved for R. Returns whether the
+// statements that were accepted are then given back as answers.
+fn keeps_its_word<R: Relation>(
+  take sets: DisjointSets<Int, R>,
+  from: Int,
+  to: Int,
+  relation: R,
+  key: Int,
+  value: R.Value,
+) -> Bool {
+  claim if is_lawful<R>() { result }
+
+  var is_related = true, is_anchored = true
+  _ = sets.relate(from, to, relation) catch _ { is_related = false }
+  _ = sets.anchor(key, value) catch _ { is_anchored = false }
+  _ = (sets.is_connected(from, to), sets.explain(from, to), sets.explain_value(key))
+  _ = (sets.group(key), sets.groups())
+  (not is_related or sets.relation(from, to) == relation)
+    and (not is_anchored or sets.value(key) == value)
+}
+
+pub fn offsets_keep_their_word(
+  take sets: DisjointSets<Int, Offset>,
+  from: Int,
+  to: Int,
+  relation: Offset,
+  key: Int,
+  value: Integer,
+) -> Bool {
+  claim result
+  claim terminates
+  claim never panics except [offsets.count_statement]
+
+  proof offsets_are_lawful()
+  keeps_its_word(sets, from, to, relation, key, value)
+}
+
+pub fn parities_keep_their_word(
+  take sets: DisjointSets<Int, Parity>,
+  from: Int,
+  to: Int,
+  relation: Parity,
+  key: Int,
+  value: Bool,
+) -> Bool {
+  claim result
+  claim terminates
+  claim never panics except [offsets.count_statement]
+
+  proof parities_are_lawful()
+  keeps_its_word(sets, from, to, relation, key, value)
+}
+
+pub fn permutations_keep_their_word(
+  take sets: DisjointSets<Int, Permutation>,
+  from: Int,
+  to: Int,
+  relation: Permutation,
+  key: Int,
+  value: Int,
+) -> Bool {
+  claim result
+  claim terminates
+  claim never panics except [offsets.count_statement]
+
+  proof permutations_are_lawful()
+  keeps_its_word(sets, from, to, relation, key, value)
 }

@@ -106,20 +106,47 @@ pub spec fn always_keeps_laws<R: Relation>() -> Bool {
       every b: R.Value { (a == b) == identical(a, b) }
     })
     and (every a: R {
-      identical(R.identity().then(a), a) and identical(a.then(R.identity()), a)
-    })
-    and (every a: R {
-      identical(a.then(a.inverse()), R.identity()) and identical(a.inverse().then(a), R.identity())
-    })
-    and (every a: R {
-      every b: R {
-        every c: R { identical(a.then(b).then(c), a.then(b.then(c))) }
+      if R.identity() returns identity
+          and identity.then(a) returns left
+          and a.then(identity) returns right {
+        identical(left, a) and identical(right, a)
       }
     })
-    and (every value: R.Value { identical(R.identity().apply(value), value) })
+    and (every a: R {
+      if R.identity() returns identity
+          and a.inverse() returns inverse
+          and inverse.then(a) returns left
+          and a.then(inverse) returns right {
+        identical(left, identity) and identical(right, identity)
+      }
+    })
     and (every a: R {
       every b: R {
-        every value: R.Value { identical(a.then(b).apply(value), b.apply(a.apply(value))) }
+        every c: R {
+          if a.then(b) returns ab
+              and b.then(c) returns bc
+              and ab.then(c) returns left
+              and a.then(bc) returns right {
+            identical(left, right)
+          }
+        }
+      }
+    })
+    and (every value: R.Value {
+      if R.identity() returns identity and identity.apply(value) returns moved {
+        identical(moved, value)
+      }
+    })
+    and (every a: R {
+      every b: R {
+        every value: R.Value {
+          if a.then(b) returns ab
+              and ab.apply(value) returns at_once
+              and a.apply(value) returns halfway
+              and b.apply(halfway) returns in_turn {
+            identical(at_once, in_turn)
+          }
+        }
       }
     })
 }

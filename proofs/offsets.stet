@@ -228,7 +228,7 @@ proof fn keeps_value<K: Key + Owned, R: Relation>(
   key: K,
   value: R.Value,
 ) {
-  require after.keeps_values_of(before)
+  require after.roots.size == before.roots.size and after.keeps_values_of(before)
   require every node, root in before.roots {
     if anchors_before.get(root) is some(former) {
       anchors_after.get(after.roots[node]) is some(kept) and agree(keys, after, former, kept)
@@ -237,5 +237,12 @@ proof fn keeps_value<K: Key + Owned, R: Relation>(
 
   claim if gives(keys, before, anchors_before, key, value) {
     gives(keys, after, anchors_after, key, value)
+  }
+
+  if keys.position(key) is some(node)
+      and before.roots.get(node) is some(root)
+      and anchors_before.get(root) is some(former)
+      and keys.position(former.anchor.key) is some(anchored) {
+    after.still_agrees(before, node, value, anchored, former.anchor.value)
   }
 }
