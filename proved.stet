@@ -4,30 +4,14 @@
 import big { Integer }
 import ./offsets { DisjointSets }
 import ./relation { Relation, broken_law, is_lawful }
-import ./relations/offset { Offset }
+import ./relations/offset { Offset, equal_by_value }
 import ./relations/parity { Parity }
-import ./relations/permutation { Permutation, permutations_are_lawful }
-
-pub proof fn parities_are_lawful() { claim is_lawful<Parity>() }
-
-pub proof fn offsets_are_lawful() {
-  claim is_lawful<Offset>()
-
-  equal_by_value()
-}
+import ./relations/permutation { Permutation }
 
 pub proof fn offsets_keep_the_laws(a: Offset, b: Offset, c: Offset, value: Integer) {
   claim broken_law(a, b, c, value) is none
 
   equal_by_value()
-}
-
-proof fn equal_by_value() {
-  claim every x: Integer {
-    every y: Integer { (x == y) == (x.value() == y.value()) }
-  } by {
-    x.equals_by_value(y)
-  }
 }
 
 // Makes every call on any sets, so that each one's claims are proved for R. Returns whether the
@@ -63,7 +47,7 @@ pub fn offsets_keep_their_word(
   claim terminates
   claim never panics except [offsets.count_statement]
 
-  proof offsets_are_lawful()
+  proof Offset.is_lawful()
   keeps_its_word(sets, from, to, relation, key, value)
 }
 
@@ -79,7 +63,7 @@ pub fn parities_keep_their_word(
   claim terminates
   claim never panics except [offsets.count_statement]
 
-  proof parities_are_lawful()
+  proof Parity.is_lawful()
   keeps_its_word(sets, from, to, relation, key, value)
 }
 
@@ -95,6 +79,6 @@ pub fn permutations_keep_their_word(
   claim terminates
   claim never panics except [offsets.count_statement]
 
-  proof permutations_are_lawful()
+  proof Permutation.is_lawful()
   keeps_its_word(sets, from, to, relation, key, value)
 }

@@ -1,5 +1,5 @@
 import big { Integer }
-import ../relation { Relation }
+import ../relation { Relation, is_lawful }
 
 // A difference between whole numbers: the second key is the first plus `amount`. Amounts and values
 // can be of any size, so no chain of offsets overflows.
@@ -22,5 +22,19 @@ pub Offset is Relation {
 pub Offset is Shown {
   fn text(self) -> Text {
     if @amount.negative { "{@amount}" } else { "+{@amount}" }
+  }
+}
+
+pub proof fn Offset.is_lawful() {
+  claim is_lawful<Offset>()
+
+  equal_by_value()
+}
+
+pub proof fn equal_by_value() {
+  claim every x: Integer {
+    every y: Integer { (x == y) == (x.value() == y.value()) }
+  } by {
+    x.equals_by_value(y)
   }
 }

@@ -1,4 +1,4 @@
-import ../relation { Relation }
+import ../relation { Relation, is_lawful }
 
 // Whether two keys that are each true or false have the same value.
 pub type Parity = same | opposite
@@ -17,3 +17,5 @@ pub Parity is Relation {
     if self is :same { value } else { not value }
   }
 }
+
+pub proof fn Parity.is_lawful() { claim is_lawful<Parity>() }

@@ -133,7 +133,7 @@ proof fn same_images(a: Permutation, b: Permutation) {
   }
 }
 
-pub proof fn permutations_are_lawful() {
+pub proof fn Permutation.is_lawful() {
   claim is_lawful<Permutation>()
 
   prove every a: Permutation { a.inverse() returns _ }
