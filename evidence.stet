@@ -26,6 +26,7 @@ pub fn Step.end(self) -> read K {
 pub fn Step.relation(self) -> R {
   claim if is_lawful<R>() { identical(ideal(result), ideal_of(self)) }
 
+  // The real inverse is the ideal one, if it returns.
   proof laws.real_inverse(@statement.relation)
   if @is_reversed { @statement.relation.inverse() } else { @statement.relation }
 }

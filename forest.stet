@@ -79,8 +79,6 @@ pub fn Forest.add(edit self) {
   claim identical(@to_roots, old @to_roots + [Ideal<R>.identity()])
   claim every node in 0..@roots.size { identical(@cause(node), (old self).cause(node)) }
 
-  proof @rings.keeps_up_with_add(@next, @roots)
-  proof @history.keeps_up_with_add(@nodes, @roots, @newest)
   @rings = proof_only(@rings.added())
   @roots = proof_only(@roots + [@nodes.size])
   @to_roots = proof_only(@to_roots + [Ideal<R>.identity()])
@@ -97,7 +95,6 @@ pub fn Forest.root(self, node: Size) -> Size {
 
   var at = node
   while @nodes[at].link is some(link) {
-    invariant at < @nodes.size and @roots[at] == @roots[node]
     invariant 1 << cost.steps() <= @nodes[at].size
     decreases @nodes.size - @nodes[at].size
 
@@ -162,13 +159,13 @@ fn Forest.to_root(self, node: Size) -> R {
   require node < @nodes.size
   claim if is_lawful<R>() { identical(ideal(result), @to_roots[node]) }
 
-  proof laws.real_identity<R>()
   proof laws.by_identity(@to_roots[node])
   var at = node, total = R.identity()
   while @nodes[at].link is some(link) {
     invariant at < @nodes.size and adds_up(ideal(total), @to_roots[at], @to_roots[node])
     decreases @nodes.size - @nodes[at].size
 
+    // The real composition is the ideal one, if it returns.
     proof laws.real_then(total, link.to_parent)
     proof laws.in_a_row(
       ideal(total),
@@ -300,6 +297,8 @@ fn Forest.bridge(self, step: Step<Size, R>) -> R {
   }
 
   (down, across, up) = (@to_root(step.start()), step.relation(), @to_root(step.end()))
+
+  // Each real call gives the ideal answer, if it returns.
   proof {
     laws.real_inverse(down)
     laws.real_then(down.inverse(), across)
@@ -331,7 +330,6 @@ internal fn Forest.path(self, from: Size, to: Size) -> List<Step<Size, R>> {
       leg.goal == if i > 0 { postponed[i - 1].first.start() } else { to }
     }
 
-    invariant @connects(at, goal)
     invariant every leg in postponed {
       @connects(leg.first.end(), leg.goal) and @connects(leg.first.start(), leg.goal)
     }
@@ -370,6 +368,8 @@ fn Forest.first_connection(self, from: Size, to: Size) -> Step<Size, R> {
   var near = from, far = to
   loop {
     invariant near != far and @connects(from, near) and @connects(from, far)
+
+    // Both climbs have only used links that are older than any they could take next.
     invariant @is_before_links(@history.time(from, near), near, far)
     invariant @is_before_links(@history.time(to, far), near, far)
     decreases 2 * @nodes.size - @nodes[near].size - @nodes[far].size

@@ -23,11 +23,7 @@ pub proof fn cancel<R: Relation>(a: Ideal<R>) {
   }
 }
 
-pub proof fn by_identity<R: Relation>(a: Ideal<R>) {
-  claim adds_up(Ideal<R>.identity(), a, a)
-
-  cancel(a)
-}
+pub proof fn by_identity<R: Relation>(a: Ideal<R>) { claim adds_up(Ideal<R>.identity(), a, a) }
 
 // Two relations in a row do what their composition does.
 pub proof fn in_a_row<R: Relation>(
@@ -85,8 +81,6 @@ pub proof fn extended<R: Relation>(
       and adds_up(end, more, new_end) {
     adds_up(relation, new_end, new_start)
   }
-
-  regroup(relation, end, more)
 }
 
 // The link between two roots that gives two of their nodes the stated relation.

@@ -183,6 +183,7 @@ fn DisjointSets.contradiction_of(self, stated: Statement<K, R>) -> Contradiction
 
   Statement { from, to, relation } = stated
   if @relation(from, to) is some(known) {
+    // A lawful type's `==` tells apart any two relations that differ.
     proof laws.same_relations(known, relation)
     if known == relation { return none }
     return :relation_differs(stated, @explain(from, to) else never)
@@ -194,7 +195,6 @@ fn DisjointSets.contradiction_of(self, stated: Statement<K, R>) -> Contradiction
   proof laws.real_apply(relation, from_value)
   carried = relation.apply(from_value)
   proof laws.same_values<R>(carried, to_value)
-  prove if is_lawful<R>() and carried == to_value { @fits(stated, from_value, to_value) }
   if carried == to_value { return none }
   :anchors_disagree(stated, @explain_value(from) else never, @explain_value(to) else never)
 }

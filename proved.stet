@@ -63,6 +63,7 @@ pub fn parities_keep_their_word(
   claim terminates
   claim never panics except [offsets.count_statement]
 
+  // This meets the condition of each claim.
   proof Parity.is_lawful()
   keeps_its_word(sets, from, to, relation, key, value)
 }

@@ -83,21 +83,6 @@ spec fn History.explains<R: Relation>(self, nodes: [Node<R>], roots: [Size]) -> 
     }
 }
 
-proof fn History.keeps_up_with_add<R: Relation>(
-  self,
-  nodes: [Node<R>],
-  roots: [Size],
-  newest: Int,
-) {
-  require @is_consistent(roots, newest) and @explains(nodes, roots)
-  require roots.size <= Size.max_items() and every root in roots { root < roots.size }
-  claim @is_consistent(roots + [roots.size], newest)
-  claim @explains(nodes + [Node<R> { link: none, size: 1 }], roots + [roots.size])
-
-  unfold @is_consistent(roots, newest)
-  unfold @explains(nodes, roots)
-}
-
 // The history after a join. What it says of nodes that are still apart doesn't matter.
 spec fn History.joined(self, roots: [Size], number: Int) -> History {
   opaque
@@ -125,8 +110,6 @@ proof fn History.stays_consistent(
 ) {
   require @is_consistent(roots, newest) and child != parent and number > newest
   claim @joined(roots, number).is_consistent(merged(roots, child, parent), number)
-
-  unfold @is_consistent(roots, newest)
 }
 
 proof fn History.keeps_up_with_join<R: Relation>(
@@ -154,15 +137,9 @@ proof fn History.keeps_up_with_join<R: Relation>(
 
   claim @joined(roots, cause.number).explains(after, merged(roots, child, parent))
 
-  unfold @explains(before, roots)
   prove every node in 0..roots.size {
     if before[node].link is some(link) { link.cause.number <= newest }
-  } by {
-    if before[node].link is some(link) { @is_symmetric(roots, newest, node, link.parent) }
   }
-
-  @is_symmetric(roots, newest, child, cause.start())
-  @is_symmetric(roots, newest, parent, cause.end())
 }
 
 // Whether neither node had a link at this time.
@@ -193,14 +170,12 @@ proof fn Forest.climbs(self, from: Size, near: Size, to: Size, far: Size) {
     }
   }
 
-  unfold @history.explains(@nodes, @roots)
   link = @nodes[near].link else never
   prove @history.fits(@roots, near, link)
   @history.is_transitive(@roots, @newest, from, near, link.parent)
   if link.parent == far {
     @history.is_transitive(@roots, @newest, from, near, link.cause.start())
     @history.is_transitive(@roots, @newest, link.cause.end(), far, to)
-    @history.is_transitive(@roots, @newest, near, from, to)
     @history.is_transitive(@roots, @newest, near, to, far)
   }
 }

@@ -92,7 +92,6 @@ proof fn DisjointSets.implies_one(self, from: K, to: K, a: R, b: R) {
   // Each of them is the one solution of the same equation.
   laws.solved(ideal(a), @to_root(from), @to_root(to))
   laws.solved(ideal(b), @to_root(from), @to_root(to))
-  laws.same_relations(a, b)
 }
 
 // Whether the anchor of the key's group gives it this value.
@@ -134,7 +133,6 @@ proof fn DisjointSets.has_one_value(self, key: K, a: R.Value, b: R.Value) {
   claim if is_lawful<R>() and @has_value(key, a) and @has_value(key, b) { identical(a, b) }
 
   laws.kept_apart(@to_root(key), ideal_value<R>(a), ideal_value<R>(b))
-  laws.same_values<R>(a, b)
 }
 
 // The sets agree with any derivation from accepted statements.
@@ -204,7 +202,6 @@ proof fn DisjointSets.anchors_meet(
   }
 
   if is_lawful<R>() and @fits(statement, from_value, to_value) {
-    unfold @fits(statement, from_value, to_value)
     (first, second) = (@anchors[@forest.roots[start]].anchor, @anchors[@forest.roots[end]].anchor)
     prove joined.agrees(start, from_value, @keys.position(first.key) else never, first.value)
     prove joined.agrees(end, to_value, @keys.position(second.key) else never, second.value)

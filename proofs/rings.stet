@@ -27,11 +27,6 @@ spec fn Rings.describes(self, next: [Size], roots: [Size]) -> Bool {
 
 spec fn Rings.added(self) -> Rings { Rings { places: @places + [0] } }
 
-proof fn Rings.keeps_up_with_add(self, next: [Size], roots: [Size]) {
-  require @describes(next, roots) and roots.size <= Size.max_items()
-  claim next.size == roots.size and @added().describes(next + [roots.size], roots + [roots.size])
-}
-
 // Swapping two roots' `next` puts the child's whole ring before the parent's.
 spec fn Rings.spliced(self, roots: [Size], child: Size, parent: Size) -> Rings {
   opaque
@@ -55,8 +50,6 @@ proof fn Rings.keeps_up_with_join(self, next: [Size], roots: [Size], child: Size
       next.with_item_at(child, next[parent]).with_item_at(parent, next[child]),
       merged(roots, child, parent),
     )
-
-  unfold @describes(next, roots)
 }
 
 spec fn Rings.place(self, node: Int) -> Int { @places.get(node) else 0 }
@@ -79,8 +72,6 @@ proof fn Rings.goes_on(self, next: [Size], roots: [Size], start: Size, at: Size)
     and @distance(roots, start, at) < @length(roots, start)
     and @distance(roots, start, at) + 1
       == if following == start { @length(roots, start) } else { @distance(roots, start, following) }
-
-  unfold @describes(next, roots)
 }
 
 proof fn Rings.tells_apart(self, next: [Size], roots: [Size], start: Size, a: Size, b: Size) {
@@ -88,6 +79,4 @@ proof fn Rings.tells_apart(self, next: [Size], roots: [Size], start: Size, a: Si
   require roots.get(a) == roots[start] and roots.get(b) == roots[start]
   claim 0 <= @distance(roots, start, a) < @length(roots, start)
   claim if @distance(roots, start, a) == @distance(roots, start, b) { a == b }
-
-  unfold @describes(next, roots)
 }

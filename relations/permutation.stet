@@ -21,17 +21,7 @@ pub fn Permutation.of(images: [Int]) -> Permutation? {
   }
 
   var is_taken = List.filled(images.size, false)
-  for done, image in images {
-    invariant is_taken.size == images.size
-    invariant every i in 0..done { 0 <= images[i] < images.size and is_taken[images[i]] }
-    invariant every taken in 0..images.size {
-      if is_taken[taken] { images[..done].has(taken) }
-    }
-
-    invariant every j in 0..done {
-      every i in 0..j { images[i] != images[j] }
-    }
-
+  for image in images {
     if not 0 <= image < images.size or is_taken[image] { return none }
     is_taken[image] = true
   }
@@ -45,12 +35,7 @@ fn trimmed(take images: List<Int>) -> Permutation {
     image_of(result.images, position) == image_of(images, position)
   }
 
-  while images.last() == images.size - 1 {
-    invariant rearranges(images) and images.size <= (old images).size
-    invariant every position: Int { image_of(images, position) == image_of(old images, position) }
-
-    _ = images.pop()
-  }
+  while images.last() == images.size - 1 { _ = images.pop() }
 
   Permutation { images }
 }
@@ -76,12 +61,7 @@ pub Permutation is Relation {
     }
 
     var images = List.filled(@images.size, 0)
-    for position, image in @images {
-      invariant images.size == @images.size
-      invariant every i in 0..position { images[@images[i]] == i }
-
-      images[image] = position
-    }
+    for position, image in @images { images[image] = position }
 
     prove every image in 0..images.size {
       0 <= images[image] < images.size and @images[images[image]] == image
@@ -136,24 +116,15 @@ proof fn same_images(a: Permutation, b: Permutation) {
 pub proof fn Permutation.is_lawful() {
   claim is_lawful<Permutation>()
 
-  prove every a: Permutation { a.inverse() returns _ }
-  prove every a: Permutation {
-    every b: Permutation { a.then(b) returns _ }
-  }
-
   prove every a: Permutation {
     identical(Permutation.identity().then(a), a) and identical(a.then(Permutation.identity()), a)
   } by {
     same_images(Permutation.identity().then(a), a)
-    same_images(a.then(Permutation.identity()), a)
   }
 
   prove every a: Permutation {
     identical(a.inverse().then(a), Permutation.identity())
       and identical(a.then(a.inverse()), Permutation.identity())
-  } by {
-    same_images(a.inverse().then(a), Permutation.identity())
-    same_images(a.then(a.inverse()), Permutation.identity())
   }
 
   prove every a: Permutation {
