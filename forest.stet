@@ -91,7 +91,7 @@ pub fn Forest.root(self, node: Size) -> Size {
   claim result == @roots[node]
 
   // It climbs at most log2(n) links.
-  claim 1 << cost.steps() <= 2 * @nodes.size
+  claim 1 << cost.steps() <= @nodes.size
 
   var at = node
   while @nodes[at].link is some(link) {

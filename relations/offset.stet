@@ -1,5 +1,5 @@
 import big { Integer }
-import ../relation { Relation, is_lawful }
+import ../relation { Relation, adds_whole_numbers, is_lawful }
 
 // A difference between whole numbers: the second key is the first plus `amount`. Amounts and values
 // can be of any size, so no chain of offsets overflows.
@@ -26,7 +26,7 @@ pub Offset is Shown {
 }
 
 pub proof fn Offset.is_lawful() {
-  claim is_lawful<Offset>()
+  claim adds_whole_numbers<Offset>() and is_lawful<Offset>()
 
   equal_by_value()
 }
