@@ -11,10 +11,13 @@
 3. A statement is refused only if it contradicts accepted ones, and the refusal shows which.
 4. A refused statement changes nothing.
 5. A key has a value exactly when its group has an anchor, and that value agrees with every accepted anchor. So two anchored groups join only if their anchors agree.
+6. Every call ends without a panic, unless my relation's own functions don't, or memory or the count of statements runs out.
+7. No key is more than log2(n) links from its group's root.
+8. A program that adds the package can release without proving any of it. So no `pub` function has a `proved require`, and no module has a `must` line.
 
 ## Other rules
 - A key that no accepted statement names is in a group of its own, and `groups()` leaves it out.
 - Every key relates to itself by the identity. Any other relation from a key to itself is refused, with an empty chain.
 - A statement that repeats what's known is accepted and numbered, but never cited. A refused one takes no number.
 - A value is always explained from the earliest anchor in its group, even if the key has a later anchor of its own.
-- `group` and `groups` list keys in the order that accepted statements first named them.
+- `group` and `groups` list keys in the order that accepted statements first named them, and `groups` lists the groups in the order of their first keys.

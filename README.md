@@ -84,15 +84,29 @@ test "toggles keep the laws" (a: Toggle, b: Toggle, c: Toggle, value: u8) {
 ```
 
 ## What's proved
-These hold after any run of statements, for any relation whose functions return and keep the laws, whether or not its order matters. meaning.stet defines what it takes for evidence to be right.
+These hold after any run of statements, for `Offset`, `Parity` and `Permutation`. They also hold for any relation of your own whose functions always return and keep the laws, whether or not its order matters. meaning.stet defines what it takes for evidence to be right.
 - An accepted relation or anchor stays true in every later answer. So two anchored groups never join against their anchors.
 - Two keys have a relation exactly when a chain of accepted statements connects them, and every such chain gives that same relation. The one from `explain` is such a chain, and quotes its statements as they were made.
 - A key has a value exactly when such a chain leads to it from an accepted anchor, and all of those give that same value. `explain_value` returns one.
 - A statement is refused only with evidence, from accepted statements, that it's false. A refusal changes nothing.
-- `Parity` keeps the laws, and so does `Offset` as long as its sums fit in memory.
+- `group` lists exactly the keys that are connected to the given one, each once.
+- Finding a key's group climbs at most log2(n) links.
 
-The proofs cover calls that return. These are only tested, mostly against a plain list of statements or on a million keys:
-- that calls do return, without a panic, and how fast;
-- that no chain visits a key twice, and that each statement in a refusal is needed;
-- that `Permutation` keeps the laws, and that `broken_law` catches a type that doesn't;
-- `group`, `groups`, `numbers`, and how evidence is printed.
+With the package's three relations, more is proved:
+- Every call in the table above ends, and none panics. So a statement that contradicts nothing is accepted. proved.stet shows this with Int keys.
+- `Offset` adds exactly. `Parity` and `Permutation` keep the laws, and `Permutation.of` accepts exactly the lists that are permutations.
+
+### Where the proofs stop
+- A call can still run out of memory, and the count of statements overflows after 2^56 of them.
+- Nothing proves or checks that your own relation keeps the laws, or that its functions return. If it breaks a law, answers may be wrong.
+- `stet add` still reports calls of `panic`, unproved guards and loops that may not end, since it counts those without reading the claims. The guards stay in your build as run-time checks. A `must` line here would shorten that report, but made importers' releases fail.
+- To rely on a claim, put one on your own function, and cite `Offset.is_lawful()` or its like, as test/importer/every_call.txt does. With a relation of your own, that proof may need steps.
+
+### What's only tested
+Most of these are compared with a plain list of statements, on all three relations:
+- that no chain visits a key twice or cites a statement that only repeated what was known, and that each statement in a refusal is needed;
+- that a value is explained from the earliest anchor in its group;
+- what `groups` lists, the order of keys in it and in `group`, `numbers`, and how evidence is printed;
+- that `broken_law` catches each broken law, on either side;
+- that a million keys work, joined in three orders. The times above were measured by hand, and no check bounds a whole call's time or memory;
+- that a program can add the package and release, and that the examples above work as shown.
