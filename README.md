@@ -90,7 +90,7 @@ These hold after any run of statements, for `Offset`, `Parity` and `Permutation`
 - A key has a value exactly when such a chain leads to it from an accepted anchor, and all of those give that same value. `explain_value` returns one.
 - A statement is refused only with evidence, from accepted statements, that it's false. A refusal changes nothing.
 - `group` lists exactly the keys that are connected to the given one, each once.
-- Finding a key's group climbs at most log2(n) links.
+- No key is more than log2(n) links from its group's root. The times above rest on that.
 
 With the package's three relations, more is proved:
 - Every call in the table above ends, and none panics. So a statement that contradicts nothing is accepted. proved.stet shows this with Int keys.

@@ -6,7 +6,6 @@
 
 part proofs/forest, proofs/history, proofs/rings
 
-import cost
 import ./evidence { Statement, Step, ideal_of, leads }
 import ./ideal { Ideal, ideal, ideal_value }
 import ./laws { adds_up }
@@ -90,12 +89,8 @@ pub fn Forest.root(self, node: Size) -> Size {
   require node < @nodes.size
   claim result == @roots[node]
 
-  // It climbs at most log2(n) links.
-  claim 1 << cost.steps() <= @nodes.size
-
   var at = node
   while @nodes[at].link is some(link) {
-    invariant 1 << cost.steps() <= @nodes[at].size
     decreases @nodes.size - @nodes[at].size
 
     at = link.parent
@@ -398,7 +393,25 @@ fn Forest.is_linked_earlier(self, node: Size, other: Size) -> Bool {
   link.cause.number < other_link.cause.number
 }
 
+// No node is more than log2(n) links from its root.
+pub proof fn Forest.is_shallow(self, node: Size) {
+  require node < @nodes.size
+  claim @nodes[node].size * (1 << @links_to_root(node)) <= @nodes.size
+  claim 1 << @links_to_root(node) <= @nodes.size
+  decreases @nodes.size - @nodes[node].size
+
+  if @nodes[node].link is some(link) { @is_shallow(link.parent) }
+}
+
 // The claims are written in these terms.
+
+spec fn Forest.links_to_root(self, node: Size) -> Int {
+  require node < @nodes.size
+  claim result >= 0
+  decreases @nodes.size - @nodes[node].size
+
+  if @nodes[node].link is some(link) { 1 + @links_to_root(link.parent) } else { 0 }
+}
 
 pub spec fn Forest.connects(self, a: Int, b: Int) -> Bool { in_one_tree(@roots, a, b) }
 
