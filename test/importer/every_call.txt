@@ -26,9 +26,10 @@ fn make_every_call<R: Relation>(relation: R, value: R.Value) {
   panic("a contradiction was accepted")
 }
 
-// The release has to prove this claim of the importer's own, from the package's.
+// The release has to prove these claims of the importer's own, from the package's.
 fn is_remembered(from: Int, to: Int, offset: Offset) -> Bool {
   claim result
+  claim never panics except [offsets.count_statement]
 
   proof Offset.is_lawful()
   var sets = DisjointSets<Int, Offset>()
