@@ -3,6 +3,7 @@
 import big { Integer }
 import local/offsets { DisjointSets, Offset, Parity, Permutation }
 import local/offsets/relation { Relation }
+import ./promises
 import ./toggle { Toggle }
 
 // The relation mustn't be the identity, and has to change the value.
@@ -26,19 +27,8 @@ fn make_every_call<R: Relation>(relation: R, value: R.Value) {
   panic("a contradiction was accepted")
 }
 
-// The release has to prove these claims of the importer's own, from the package's.
-fn is_remembered(from: Int, to: Int, offset: Offset) -> Bool {
-  claim result
-  claim never panics except [offsets.count_statement]
-
-  proof Offset.is_lawful()
-  var sets = DisjointSets<Int, Offset>()
-  _ = sets.relate(from, to, offset) catch _ { return true }
-  sets.relation(from, to) == offset
-}
-
 fn main() {
-  _ = is_remembered(1, 2, Offset(5))
+  promises.rely_on_all()
   make_every_call(Offset(5), Integer.from_int(100))
   make_every_call(Parity.opposite, true)
   make_every_call(Permutation.of([1, 2, 0]) else never, 0)

@@ -1,0 +1,47 @@
+// This is Stet, for importer.sh. The release has to prove these claims of the importer's own from
+// the package's, for each kind of relation.
+
+import big { Integer }
+import local/offsets { DisjointSets, Offset, Parity, Permutation }
+import local/offsets/relation { Relation, is_lawful }
+import ./toggle { Toggle }
+
+// Makes every call, and returns whether what was accepted is then given back, with its evidence.
+fn is_remembered<R: Relation>(
+  edit sets: DisjointSets<Text, R>,
+  from: Text,
+  to: Text,
+  relation: R,
+  value: R.Value,
+) -> Bool {
+  claim terminates
+  claim never panics except [offsets.count_statement]
+  claim if is_lawful<R>() { result }
+
+  _ = sets.relate(from, to, relation) catch _ { return true }
+  _ = sets.anchor(to, value) catch _ { return true }
+  _ = sets.groups()
+  sets.is_connected(from, to)
+    and sets.group(from).has(to)
+    and sets.relation(from, to) == relation
+    and sets.explain(from, to)?.relation == relation
+    and sets.value(to) == value
+    and sets.explain_value(to)?.value == value
+}
+
+fn is_remembered_at_first<R: Relation>(relation: R, value: R.Value) -> Bool {
+  var sets = DisjointSets<Text, R>()
+  is_remembered(edit sets, "a", "b", relation, value)
+}
+
+pub fn rely_on_all() -> ignorable Bool {
+  claim result
+
+  proof Offset.is_lawful()
+  proof Parity.is_lawful()
+  proof Permutation.is_lawful()
+  is_remembered_at_first(Offset(5), Integer.from_int(100))
+    and is_remembered_at_first(Parity.opposite, true)
+    and is_remembered_at_first(Permutation.identity(), 0)
+    and is_remembered_at_first(Toggle { switches: 3 }, 1)
+}
