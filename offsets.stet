@@ -298,7 +298,7 @@ pub fn DisjointSets.relation(self, from: read K, to: read K) -> R? {
 pub fn DisjointSets.explain(self, from: read K, to: read K) -> Chain<K, R>? {
   claim terminates
   claim never panics
-  claim (result is not none) == (@relation(from, to) is not none)
+  claim (result is not none) == @connects(from, to)
   claim if result is some(chain) { identical(@relation(from, to), some(chain.relation)) }
   claim if result is some(chain) and is_lawful<R>() { proves_relation(@accepted, chain, from, to) }
 
@@ -414,6 +414,7 @@ pub fn DisjointSets.value(self, key: read K) -> R.Value? {
 pub fn DisjointSets.explain_value(self, key: read K) -> Derivation<K, R>? {
   claim terminates
   claim never panics
+  claim (result is not none) == @is_anchored(key)
   claim if @value(key) returns known { identical(result?.value, known) }
   claim if result is some(derivation) and is_lawful<R>() {
     proves_value(@accepted, derivation, key)
