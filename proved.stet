@@ -14,6 +14,22 @@ pub proof fn offsets_keep_the_laws(a: Offset, b: Offset, c: Offset, value: Integ
   equal_by_value()
 }
 
+// Stet proves a generic claim only for the types in use, unless it's reached from a `pub` function
+// that has no claim. This is that function, so the calls' claims are proved for every K and R.
+// Don't give it a claim, and add any new call to it.
+pub fn make_every_call<K: Key + Owned + Copy, R: Relation>(
+  edit sets: DisjointSets<K, R>,
+  from: K,
+  to: K,
+  relation: R,
+  value: R.Value,
+) {
+  _ = sets.relate(from, to, relation) catch _ {}
+  _ = sets.anchor(from, value) catch _ {}
+  _ = (sets.relation(from, to), sets.is_connected(from, to), sets.explain(from, to))
+  _ = (sets.value(from), sets.explain_value(from), sets.group(from), sets.groups())
+}
+
 // Makes every call on any sets, so that each one's claims are proved for R. Returns whether the
 // statements that were accepted are then given back as answers.
 fn keeps_its_word<R: Relation>(
