@@ -84,7 +84,7 @@ test "toggles keep the laws" (a: Toggle, b: Toggle, c: Toggle, value: u8) {
 ```
 
 ## What's proved
-These hold after any run of statements, for `Offset`, `Parity` and `Permutation`. They also hold for any relation of your own whose functions always return and keep the laws, whether or not its order matters. meaning.stet defines what it takes for evidence to be right.
+These hold after any run of statements, for `Offset`, `Parity` and `Permutation`. They also hold for any relation of your own whose functions always return and keep the laws, whether or not its order matters, so long as `==` tells apart any two of its relations or values that differ at all. meaning.stet defines what it takes for evidence to be right.
 - An accepted relation or anchor stays true in every later answer. So two anchored groups never join against their anchors.
 - Two keys have a relation exactly when a chain of accepted statements connects them, and every such chain gives that same relation. The one from `explain` is such a chain, and quotes its statements as they were made.
 - A key has a value exactly when such a chain leads to it from an accepted anchor, and all of those give that same value. `explain_value` returns one.
@@ -99,6 +99,7 @@ With the package's three relations, more is proved:
 ### Where the proofs stop
 - A call can still run out of memory, and the count of statements overflows after 2^56 of them.
 - Nothing proves or checks that your own relation keeps the laws, or that its functions return. If it breaks a law, answers may be wrong.
+- The proofs say nothing of the answers if your relation or its value has its own `equals`, or holds a Map or a Set, whose `==` ignores order. One with its own `equals` is tested.
 - `stet add` still reports calls of `panic`, unproved guards and loops that may not end, since it counts those without reading the claims. The guards stay in your build as run-time checks. A `must` line here would shorten that report, but made importers' releases fail.
 - To rely on a claim, put one on your own function, and cite `Offset.is_lawful()` or its like, as test/importer/every_call.txt does. With a relation of your own, that proof may need steps.
 

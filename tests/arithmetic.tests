@@ -1,4 +1,4 @@
-// The model's own arithmetic for each of the package's relations. It shares no code with them.
+// The model's own arithmetic for each relation that's tested. It shares no code with them.
 
 import big { Integer }
 import offsets { Offset, Parity, Permutation }
@@ -85,4 +85,37 @@ pub Flip is Arithmetic {
   }
 
   fn real_value(value: i128) -> Bool { value == 1 }
+}
+
+// A user's relation with its own `==`, which is outside the proofs. It turns a dial of five
+// notches, and remembers whole turns that `==` ignores. It's its own value, as the trait suggests.
+pub type Dial { notches: Int }
+
+Dial is Equal {
+  fn equals(self, other: Dial) -> Bool { (@notches - other.notches) % 5 == 0 }
+}
+
+pub Dial is Relation {
+  Value = Dial
+
+  fn identity() -> Dial { Dial { notches: 0 } }
+  fn then(self, next: Dial) -> Dial { Dial { notches: @notches + next.notches } }
+  fn inverse(self) -> Dial { Dial { notches: -@notches } }
+  fn apply(self, value: Dial) -> Dial { value.then(self) }
+}
+
+// Counts a dial's notches, modulo 5.
+pub data Notch { count: Int }
+
+pub Notch is Arithmetic {
+  Real = Dial
+
+  fn sample(pick: Int) -> Notch { Notch { count: pick % 5 } }
+  fn sample_value(pick: Int) -> i128 { pick % 5 }
+  fn unchanged() -> Notch { Notch { count: 0 } }
+  fn followed_by(self, next: Notch) -> Notch { Notch { count: (@count + next.count) % 5 } }
+  fn undone(self) -> Notch { Notch { count: (5 - @count) % 5 } }
+  fn moved(self, value: i128) -> i128 { (value + @count) % 5 }
+  fn real(self) -> Dial { Dial { notches: @count } }
+  fn real_value(value: i128) -> Dial { Dial { notches: Int(value) } }
 }

@@ -1,9 +1,9 @@
 // Compares the sets with a plain list of what was accepted, which is searched for every answer.
-// Each test runs on permutations, offsets and parities.
+// Each test runs on permutations, offsets, parities, and a relation that has its own `==`.
 
 import offsets { Chain, Contradiction, Derivation, DisjointSets }
 import random
-import ./arithmetic { Arithmetic, Flip, Shift, Shuffle }
+import ./arithmetic { Arithmetic, Flip, Notch, Shift, Shuffle }
 
 type Said<A: Arithmetic> = relates(Int, Int, A) | equals(Int, i128)
 
@@ -187,6 +187,7 @@ test "the sets agree with the model after each statement" (moves: List<Move>) {
   try_moves<Shuffle>(moves)
   try_moves<Shift>(moves)
   try_moves<Flip>(moves)
+  try_moves<Notch>(moves)
 }
 
 // Generated lists are too short to build deep trees, or to join two large anchored groups.
@@ -214,6 +215,7 @@ test "the sets agree with the model on longer runs" {
   try_long_run<Shuffle>(seed)
   try_long_run<Shift>(seed)
   try_long_run<Flip>(seed)
+  try_long_run<Notch>(seed)
 }
 
 // Random statements seldom close a long cycle, or join two groups whose anchors agree. These are
@@ -242,4 +244,5 @@ test "statements that are all true are all accepted" {
   try_true_run<Shuffle>(seed)
   try_true_run<Shift>(seed)
   try_true_run<Flip>(seed)
+  try_true_run<Notch>(seed)
 }
