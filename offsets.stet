@@ -58,6 +58,10 @@ pub type DisjointSets<K: Key + Owned + Copy, R: Relation> {
       and @accepted.get(kept.number) is some(:anchor(anchor))
       and identical(anchor, kept.anchor)
   }
+  // The one that's kept is the earliest.
+  claim every number, fact in @accepted {
+    if fact is :anchor(anchor) { is_anchored_by(@keys, @forest, @anchors, anchor.key, number) }
+  }
 
 type NumberedAnchor<K: Owned, R: Relation> { number: Size, anchor: Anchor<K, R> }
 
@@ -169,6 +173,8 @@ fn merge_anchors<K: Owned, R: Relation>(
   claim anchors.has(root) == ((old anchors).has(root) or (old anchors).has(former_root))
   claim identical(anchors.get(root), (old anchors).get(root))
     or identical(anchors.get(root), (old anchors).get(former_root))
+  claim if (old anchors).get(root) is some(former) { anchors[root].number <= former.number }
+  claim if (old anchors).get(former_root) is some(former) { anchors[root].number <= former.number }
 
   moving = anchors.swap_remove(former_root) else return
   if anchors.get(root) is some(kept) and kept.number < moving.number { return }
@@ -418,6 +424,12 @@ pub fn DisjointSets.explain_value(self, key: read K) -> Derivation<K, R>? {
   claim if @value(key) returns known { identical(result?.value, known) }
   claim if result is some(derivation) and is_lawful<R>() {
     proves_value(@accepted, derivation, key)
+  }
+
+  claim every number, fact in @accepted {
+    if fact is :anchor(anchor) and @connects(anchor.key, key) {
+      result is some(derivation) and derivation.anchor_number <= number
+    }
   }
 
   NumberedAnchor { number, anchor } = try @anchor_of(key)

@@ -109,6 +109,20 @@ spec fn gives<K: Key + Owned, R: Relation>(
     and if is_lawful<R>() { forest.agrees(node, value, anchored, kept.anchor.value) }
 }
 
+// Whether the anchor of the key's group has this number, or an earlier one.
+spec fn is_anchored_by<K: Key + Owned, R: Relation>(
+  keys: Set<K>,
+  forest: Forest<R>,
+  anchors: Map<Size, NumberedAnchor<K, R>>,
+  key: K,
+  number: Int,
+) -> Bool {
+  keys.position(key) is some(node)
+    and forest.roots.get(node) is some(root)
+    and anchors.get(root) is some(kept)
+    and kept.number <= number
+}
+
 spec fn DisjointSets.has_value(self, key: K, value: R.Value) -> Bool {
   gives(@keys, @forest, @anchors, key, value)
 }
