@@ -68,7 +68,7 @@ type NumberedAnchor<K: Owned, R: Relation> { number: Size, anchor: Anchor<K, R> 
 pub fn DisjointSets.new() -> DisjointSets<K, R> {
   claim terminates
   claim never panics
-  claim result.accepted.size == 0
+  claim result.accepted.size == 0 and result.keys.size == 0
 
   DisjointSets {
     keys: Set(),
@@ -87,6 +87,12 @@ pub fn DisjointSets.relate(edit self, from: read K, to: read K, relation: R) -> 
   spec statement = Statement<K, R> { from, to, relation }
   claim if succeeds {
     result == old @accepted.size and identical(@accepted, old @accepted + [:relation(statement)])
+  }
+
+  claim if succeeds {
+    every other: K {
+      @keys.has(other) == ((old @keys).has(other) or other == from or other == to)
+    }
   }
 
   claim if fails { identical(self, old self) }
@@ -214,6 +220,10 @@ pub fn DisjointSets.anchor(edit self, key: read K, value: R.Value) -> ignorable 
     result == old @accepted.size and identical(@accepted, old @accepted + [:anchor(stated)])
   }
 
+  claim if succeeds {
+    every other: K { @keys.has(other) == ((old @keys).has(other) or other == key) }
+  }
+
   claim if fails { identical(self, old self) }
   claim if fails contradiction and is_lawful<R>() {
     refutes(@accepted, contradiction, :anchor(stated))
@@ -238,6 +248,7 @@ pub fn DisjointSets.anchor(edit self, key: read K, value: R.Value) -> ignorable 
 // gap of its own here.
 inline fn DisjointSets.add_key(edit self, key: read K) -> Size {
   claim @keys.position(key) == result
+  claim every other: K { @keys.has(other) == ((old @keys).has(other) or other == key) }
   claim identical(@accepted, old @accepted) and identical(@anchors, old @anchors)
   claim every other: K {
     if (old @keys).position(other) is some(node) { @keys.position(other) == node }
@@ -353,13 +364,7 @@ pub fn DisjointSets.group(self, key: read K) -> List<K> {
   claim terminates
   claim never panics
   claim every other: K { result.has(other) == @connects(key, other) }
-  claim every j in 0..result.size {
-    every i in 0..j {
-      @keys.position(result[i]) is some(earlier)
-        and @keys.position(result[j]) is some(later)
-        and earlier < later
-    }
-  }
+  claim @is_in_order(result)
 
   node = @keys.position(key) else return [key]
   @forest.members(node).map(member => @keys.key_at(member))
@@ -370,8 +375,33 @@ pub fn DisjointSets.groups(self) -> List<List<K>> {
   claim terminates
   claim never panics
 
+  // Each list is one whole group, and each key is in just one list, once.
+  claim every group in result {
+    not group.is_empty() and @is_in_order(group) and every key in group {
+      @keys.has(key) and every other: K { group.has(other) == @connects(key, other) }
+    }
+  }
+
+  claim every key in @keys {
+    any group in result { group.has(key) }
+  }
+
+  claim every j in 0..result.size {
+    every i in 0..j {
+      every key in result[i] { not result[j].has(key) }
+    }
+  }
+
   var by_root = Map<Size, List<K>>()
   for node in 0..@keys.size {
+    invariant every earlier in 0..node { by_root.has(@forest.roots[earlier]) }
+    invariant every root, group in by_root {
+      not group.is_empty() and @is_in_order(group) and every key: K {
+        group.has(key)
+          == (@keys.position(key) is some(at) and at < node and @forest.roots[at] == root)
+      }
+    }
+
     by_root.get_or_insert(@forest.root(node), []).push(@keys.key_at(node))
   }
 

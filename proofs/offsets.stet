@@ -14,6 +14,17 @@ spec fn DisjointSets.connects(self, from: K, to: K) -> Bool {
       and @forest.roots[start] == @forest.roots[end])
 }
 
+// Whether the keys are in the order of their nodes, so that none is listed twice.
+spec fn DisjointSets.is_in_order(self, keys: [K]) -> Bool {
+  every j in 0..keys.size {
+    every i in 0..j {
+      @keys.position(keys[i]) is some(earlier)
+        and @keys.position(keys[j]) is some(later)
+        and earlier < later
+    }
+  }
+}
+
 spec fn DisjointSets.implies(self, from: K, to: K, relation: Ideal<R>) -> Bool {
   @connects(from, to) and adds_up(relation, @to_root(to), @to_root(from))
 }
