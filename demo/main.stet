@@ -15,6 +15,9 @@ fn compare_clocks() {
 
   clocks.anchor("tower", Integer.from_int(90))
   _ = clocks.relate("tower", "kitchen", Offset(4)) catch refusal { Console.print("{refusal}\n") }
+
+  (groups, known) = (clocks.groups(), clocks.group("porch"))
+  Console.print("There are {groups.size} groups, and the porch's has {known.join(", ")}.\n")
 }
 
 // How to get one photo from another: mirror it or not, and then turn it clockwise.

@@ -25,6 +25,8 @@ test "the demo prints its answers and refusals" {
       #2: hall is 100
       #0: kitchen to hall is +5, so hall to kitchen is -5
 
+    There are 2 groups, and the porch's has kitchen, hall, porch.
+
     In the scan, the sky is on the left.
 
     can't accept that negative to scan is mirror and turn 90:

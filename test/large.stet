@@ -46,6 +46,7 @@ fn run(order: Order) {
   })
 
   if sets.group(0).size != key_count { panic("the group has lost keys") }
+  if sets.groups().map(group => group.size) != [key_count] { panic("there isn't just one group") }
 }
 
 fn timed<E>(label: Str, work: fn() fails E) fails E {
