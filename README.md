@@ -88,6 +88,7 @@ These hold after any run of statements, for `Offset`, `Parity` and `Permutation`
 - An accepted relation or anchor stays true in every later answer. So two anchored groups never join against their anchors.
 - Two keys have a relation exactly when a chain of accepted statements connects them, and every such chain gives that same relation. The one from `explain` is such a chain, and quotes its statements as they were made.
 - A key has a value exactly when such a chain leads to it from an accepted anchor, and all of those give that same value. `explain_value` returns one, from the earliest anchor in the key's group.
+- A chain from `explain` or `explain_value` visits no key twice.
 - A statement is refused only with evidence, from accepted statements, that it's false. A refusal changes nothing.
 - `group` lists exactly the keys that are connected to the given one, each once. `groups` lists each such group once, for just the keys that accepted statements name.
 - No key is more than log2(n) links from its group's root. The times above rest on that.
@@ -105,7 +106,7 @@ With the package's three relations, more is proved:
 
 ### What's only tested
 Most of these are compared with a plain list of statements, on all three relations:
-- that no chain visits a key twice or cites a statement that only repeated what was known, and that each statement in a refusal is needed;
+- that no chain cites a statement that only repeated what was known, and that each statement in a refusal is needed;
 - the order of groups and of their keys, `numbers`, and how evidence is printed;
 - that `broken_law` catches each broken law, on either side;
 - that a million keys work, joined in three orders. The times above were measured by hand, and no check bounds a whole call's time or memory;

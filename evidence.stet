@@ -47,6 +47,13 @@ pub spec fn leads<K: Owned, R: Relation>(steps: [Step<K, R>], from: K, to: K) ->
   }) and identical(to, if steps.last() is some(last) { last.end() } else { from })
 }
 
+// Whether no step ends where it or an earlier one started.
+pub spec fn visits_once<K: Owned, R: Relation>(steps: [Step<K, R>]) -> Bool {
+  every j in 0..steps.size {
+    every i in 0..=j { not identical(steps[i].start(), steps[j].end()) }
+  }
+}
+
 // The numbers of the chain's statements, in its order.
 pub fn Chain.numbers(self) -> List<Size> { @steps.map(step => step.number) }
 

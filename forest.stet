@@ -4,9 +4,9 @@
 // Paths are never compressed, which lets a question be answered without changing anything, and
 // keeps each link as a record of the statement that made it.
 
-part proofs/forest, proofs/history, proofs/rings
+part proofs/forest, proofs/history, proofs/rings, proofs/stretches
 
-import ./evidence { Statement, Step, ideal_of, leads }
+import ./evidence { Statement, Step, ideal_of, leads, visits_once }
 import ./ideal { Ideal, ideal, ideal_value }
 import ./laws { adds_up }
 import ./relation { Relation, is_lawful }
@@ -311,7 +311,7 @@ internal fn Forest.path(self, from: Size, to: Size) -> List<Step<Size, R>> {
   proved require @connects(from, to)
   claim terminates
   claim never panics
-  claim leads(result, from, to)
+  claim leads(result, from, to) and visits_once(result)
   claim every step in result { @has_cause(step) }
 
   var steps = List<Step<Size, R>>(), postponed = List<Leg<R>>()
@@ -329,16 +329,19 @@ internal fn Forest.path(self, from: Size, to: Size) -> List<Step<Size, R>> {
       @connects(leg.first.end(), leg.goal) and @connects(leg.first.start(), leg.goal)
     }
 
+    invariant visits_once(steps) and @keeps_apart(steps, at, goal, postponed)
     decreases @history.work(at, goal)
       + postponed.sum(leg => @history.work(leg.first.end(), leg.goal))
 
     if at != goal {
       first = @first_connection(at, goal)
       proof @history.splits(at, first.start(), first.end(), goal)
+      proof @postponing_keeps_apart(steps, at, goal, postponed, first)
       start = first.start()
       postponed.push(Leg { first, goal })
       goal = start
     } else {
+      proof @stepping_keeps_apart(steps, at, postponed)
       leg = postponed.pop() else return steps
       (at, goal) = (leg.first.end(), leg.goal)
       steps.push(leg.first)

@@ -5,7 +5,7 @@ pub module
 
 part proofs/offsets
 
-import ./evidence { ideal_of, leads }
+import ./evidence { ideal_of, leads, visits_once }
 import ./forest { Forest }
 import ./ideal { Ideal, ideal, ideal_value, takes }
 import ./laws { adds_up }
@@ -318,6 +318,7 @@ pub fn DisjointSets.explain(self, from: read K, to: read K) -> Chain<K, R>? {
   claim (result is not none) == @connects(from, to)
   claim if result is some(chain) { identical(@relation(from, to), some(chain.relation)) }
   claim if result is some(chain) and is_lawful<R>() { proves_relation(@accepted, chain, from, to) }
+  claim if result is some(chain) { visits_once(chain.steps) }
 
   relation = try @relation(from, to)
 
@@ -456,6 +457,7 @@ pub fn DisjointSets.explain_value(self, key: read K) -> Derivation<K, R>? {
     proves_value(@accepted, derivation, key)
   }
 
+  claim if result is some(derivation) { visits_once(derivation.chain.steps) }
   claim every number, fact in @accepted {
     if fact is :anchor(anchor) and @connects(anchor.key, key) {
       result is some(derivation) and derivation.anchor_number <= number
