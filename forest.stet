@@ -129,6 +129,7 @@ pub fn Forest.members(self, node: Size) -> List<Size> {
 
     decreases @rings.length(@roots, node) - members.size
 
+    // The next node is one further around the ring.
     proof @rings.goes_on(@next, @roots, node, at)
     members.push(at)
     at = @next[at]
@@ -137,10 +138,10 @@ pub fn Forest.members(self, node: Size) -> List<Size> {
   prove every other, root in @roots {
     if root == @roots[node] { members.has(other) }
   } by {
-    @rings.tells_apart(@next, @roots, node, other, other)
     @rings.tells_apart(@next, @roots, node, other, members[@rings.distance(@roots, node, other)])
   }
 
+  // No two are at the same distance, so sorting leaves no ties.
   prove every j in 0..members.size {
     every i in 0..j { members[i] != members[j] }
   }
@@ -369,7 +370,7 @@ fn Forest.first_connection(self, from: Size, to: Size) -> Step<Size, R> {
 
     // Both climbs have only used links that are older than any they could take next.
     invariant @is_before_links(@history.time(from, near), near, far)
-    invariant @is_before_links(@history.time(to, far), near, far)
+      and @is_before_links(@history.time(to, far), near, far)
     decreases 2 * @nodes.size - @nodes[near].size - @nodes[far].size
 
     if @is_linked_earlier(near, far) {

@@ -174,9 +174,7 @@ proof fn Forest.climbs(self, from: Size, near: Size, to: Size, far: Size) {
   prove @history.fits(@roots, near, link)
   @history.is_transitive(@roots, @newest, from, near, link.parent)
   if link.parent == far {
-    @history.is_transitive(@roots, @newest, from, near, link.cause.start())
     @history.is_transitive(@roots, @newest, link.cause.end(), far, to)
-    @history.is_transitive(@roots, @newest, near, to, far)
   }
 }
 

@@ -38,8 +38,6 @@ proof fn Forest.halves_are_apart(self, from: Int, to: Int, step: Step<Size, R>, 
 
   @history.is_transitive(@roots, @newest, from, step.end(), to)
   @history.is_transitive(@roots, @newest, from, to, step.end())
-  @history.is_symmetric(@roots, @newest, from, step.start())
-  @history.is_symmetric(@roots, @newest, step.end(), to)
   if @connects(from, c) { @history.is_transitive(@roots, @newest, from, step.end(), c) }
 }
 

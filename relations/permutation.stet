@@ -118,8 +118,6 @@ pub proof fn Permutation.is_lawful() {
 
   prove every a: Permutation {
     identical(Permutation.identity().then(a), a) and identical(a.then(Permutation.identity()), a)
-  } by {
-    same_images(Permutation.identity().then(a), a)
   }
 
   prove every a: Permutation {
