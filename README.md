@@ -53,14 +53,14 @@ A refused statement fails with a `Contradiction`, which has the statement and th
 
 Stet doesn't let one function pass on the Contradictions of two differently typed sets, so catch one of them, as the demo's `main` does.
 
-With n keys, a statement or an answer takes O(log n) compositions, and evidence takes O(log n) more for each of its steps. Memory grows with the keys, and not with statements that repeat what's known. With a million keys and `Offset`, a statement or an answer takes about a microsecond.
+With n keys, a statement or an answer takes O(log n) compositions, and evidence takes O(log n) more for each of its steps. Every refusal builds its evidence, so to try many statements that may be false, compare with `relation` and `value` first. Memory grows with the keys, and not with statements that repeat what's known. With a million keys and `Offset`, a statement or an answer takes about a microsecond.
 
 ## Relations
 | Type | Meaning | Its values |
 |-|-|-|
 | `Offset(5)` | Adds a whole number of any size, which is its `amount`. | `big.Integer` |
 | `Parity.same`, `Parity.opposite` | Keeps or flips. | `Bool` |
-| `Permutation.of([1, 2, 0])` | Takes each position to the one listed there. It's none if the list isn't a permutation. | `Int` |
+| `Permutation.of([1, 2, 0])` | Takes each position to the one listed there. Any other position stays put. It's none if the list isn't a permutation. | `Int` |
 
 For a type of your own, give it a line for `Relation`. `a.then(b)` does `a` first. The type has to be exact, so floats won't do. The sets trust it to keep the laws of a group, so test it with `broken_law`.
 
@@ -102,12 +102,14 @@ With the package's three relations, more is proved:
 - Nothing proves or checks that your own relation keeps the laws, or that its functions return. If it breaks a law, answers may be wrong.
 - The proofs say nothing of the answers if your relation or its value has its own `equals`, or holds a Map or a Set, whose `==` ignores order. One with its own `equals` is tested.
 - `stet add` still reports calls of `panic`, unproved guards and loops that may not end, since it counts those without reading the claims. The guards stay in your build as run-time checks. A `must` line here would shorten that report, but made importers' releases fail.
-- To rely on a claim, put one on your own function, and cite `Offset.is_lawful()` or its like, as test/importer/every_call.txt does. With a relation of your own, that proof may need steps.
+- To rely on a claim, put one on your own function, and cite `Offset.is_lawful()` or its like, as test/importer/promises.txt does. With a relation of your own, that proof may need steps. It's also the only way to prove that `relate` and `anchor` end without a panic on your relation.
+- A program that says `must not panic` can't call `relate`. Say `must only panic explicitly`, and put `claim never panics except [offsets.count_statement]` on your function.
 
 ### What's only tested
 Most of these are compared with a plain list of statements, on all three relations:
-- that no chain cites a statement that only repeated what was known, and that each statement in a refusal is needed;
+- that no chain cites a statement that only repeated what was known, and that a refusal's chains visit no key twice and need each of their statements;
 - the order of groups and of their keys, `numbers`, and how evidence is printed;
+- that `Offset(5)` has the amount 5, and that `Parity.opposite` flips a value;
 - that `broken_law` catches each broken law, on either side;
 - that a million keys work, joined in three orders. The times above were measured by hand, and no check bounds a whole call's time or memory;
 - that a program can add the package and release, and that the examples above work as shown.
