@@ -351,7 +351,7 @@ fn DisjointSets.with_keys(self, step: Step<Size, R>) -> Step<K, R> {
 pub fn DisjointSets.is_connected(self, from: read K, to: read K) -> Bool {
   claim terminates
   claim never panics
-  claim if @relation(from, to) returns known { result == (known is not none) }
+  claim result == @connects(from, to)
 
   if from == to { return true }
   start = @keys.position(from) else return false
