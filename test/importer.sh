@@ -1,7 +1,6 @@
 #!/bin/sh
 # Adds the package to a new program, as a user would, and releases that. The program is README.md's
-# examples, a module that makes every call on every kind of relation, and one that claims for itself
-# what README.md promises.
+# examples, a module that makes every call on every kind of relation, and one with its own claims.
 #
 # A release proves whatever a package leaves to its callers, such as a `proved require` on a pub
 # function, for the importer's own types. That can fail though the package's own proofs pass.
@@ -32,8 +31,9 @@ stet add "$package" local/offsets
 example stet 1 > src/main.stet
 mkdir src/every_call
 cp "$package/test/importer/every_call.txt" src/every_call/main.stet
-cp "$package/test/importer/promises.txt" src/every_call/promises.stet
 example stet 2 | sed -E 's/^(data |Toggle is )/pub &/' > src/every_call/toggle.stet
+mkdir src/own_claim
+cp "$package/test/importer/own_claim.txt" src/own_claim/main.stet
 
 stet release
 

@@ -3,7 +3,6 @@
 import big { Integer }
 import local/offsets { DisjointSets, Offset, Parity, Permutation }
 import local/offsets/relation { Relation }
-import ./promises
 import ./toggle { Toggle }
 
 // The relation mustn't be the identity, and has to change the value.
@@ -28,7 +27,6 @@ fn make_every_call<R: Relation>(relation: R, value: R.Value) {
 }
 
 fn main() {
-  promises.rely_on_all()
   make_every_call(Offset(5), Integer.from_int(100))
   make_every_call(Parity.opposite, true)
   make_every_call(Permutation.of([1, 2, 0]) else never, 0)

@@ -1,10 +1,20 @@
-// This is Stet, for importer.sh. The release has to prove these claims of the importer's own from
+// This is Stet, for promises.sh. The release has to prove these claims of the importer's own from
 // the package's, for each kind of relation.
 
 import big { Integer }
 import local/offsets { DisjointSets, Offset, Parity, Permutation }
 import local/offsets/relation { Relation, is_lawful }
-import ./toggle { Toggle }
+
+data Toggle { switches: u8 }
+
+Toggle is Relation {
+  Value = u8
+
+  fn identity() -> Toggle { Toggle { switches: 0 } }
+  fn then(self, next: Toggle) -> Toggle { Toggle { switches: @switches ^ next.switches } }
+  fn inverse(self) -> Toggle { self }
+  fn apply(self, value: u8) -> u8 { value ^ @switches }
+}
 
 // Makes every call, and returns whether what was accepted is then given back, with its evidence.
 fn is_remembered<R: Relation>(
@@ -34,7 +44,7 @@ fn is_remembered_at_first<R: Relation>(relation: R, value: R.Value) -> Bool {
   is_remembered(edit sets, "a", "b", relation, value)
 }
 
-pub fn rely_on_all() -> ignorable Bool {
+fn rely_on_all() -> Bool {
   claim result
 
   proof Offset.is_lawful()
@@ -45,3 +55,5 @@ pub fn rely_on_all() -> ignorable Bool {
     and is_remembered_at_first(Permutation.identity(), 0)
     and is_remembered_at_first(Toggle { switches: 3 }, 1)
 }
+
+fn main() { _ = rely_on_all() }
