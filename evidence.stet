@@ -10,6 +10,9 @@ pub data Statement<K: Owned, R: Relation> { from: K, to: K, relation: R }
 // Says that a key has a known value.
 pub data Anchor<K: Owned, R: Relation> { key: K, value: R.Value }
 
+// A statement of either kind.
+pub type Fact<K: Owned, R: Relation> = relation(Statement<K, R>) | anchor(Anchor<K, R>)
+
 // An accepted statement, as it was made, with the number that it was given. A reversed step walks
 // it from `to` back to `from`.
 pub data Step<K: Owned, R: Relation> { number: Size, statement: Statement<K, R>, is_reversed: Bool }
@@ -96,6 +99,15 @@ pub Statement<K: Owned + Shown, R: Relation + Shown> is Shown {
 
 pub Anchor<K: Owned + Shown, R: Relation of Shown> is Shown {
   fn text(self) -> Text { "{@key} is {@value}" }
+}
+
+pub Fact<K: Owned + Shown, R: Shown + Relation of Shown> is Shown {
+  fn text(self) -> Text {
+    match self {
+      :relation(statement) => "{statement}"
+      :anchor(anchor) => "{anchor}"
+    }
+  }
 }
 
 pub Step<K: Owned + Shown, R: Relation + Shown> is Shown {

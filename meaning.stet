@@ -1,14 +1,17 @@
 // What it takes for evidence to be right. The package's claims are written in these terms, which
-// know only the list of accepted statements, and nothing of how the sets work.
+// know only the list of standing statements, and nothing of how the sets work.
 
-import ./evidence { Anchor, Chain, Contradiction, Derivation, Statement, Step, ideal_of, leads }
+import ./evidence { Anchor, Chain, Contradiction, Derivation, Fact, Step, ideal_of, leads }
 import ./ideal { Ideal, ideal, takes }
 import ./relation { Relation }
 
-pub spec type Fact<K: Owned, R: Relation> = relation(Statement<K, R>) | anchor(Anchor<K, R>)
+// The statement that stands under this number, if one does.
+pub spec fn fact_at<K: Owned, R: Relation>(facts: [Fact<K, R>?], number: Int) -> Fact<K, R>? {
+  if 0 <= number < facts.size { facts[number] } else { none }
+}
 
-pub spec fn is_accepted<K: Owned, R: Relation>(facts: [Fact<K, R>], step: Step<K, R>) -> Bool {
-  facts.get(step.number) is some(:relation(statement)) and identical(statement, step.statement)
+pub spec fn stands<K: Owned, R: Relation>(facts: [Fact<K, R>?], step: Step<K, R>) -> Bool {
+  fact_at(facts, step.number) is some(:relation(statement)) and identical(statement, step.statement)
 }
 
 // The steps' relations, composed from first to last.
@@ -19,27 +22,27 @@ pub spec fn composed<K: Owned, R: Relation>(steps: [Step<K, R>]) -> Ideal<R> {
   composed(steps[..steps.size - 1]).then(ideal_of(last))
 }
 
-// Whether the chain has only accepted statements, leads from `from` to `to`, and adds up.
+// Whether the chain has only standing statements, leads from `from` to `to`, and adds up.
 pub spec fn proves_relation<K: Owned, R: Relation>(
-  facts: [Fact<K, R>],
+  facts: [Fact<K, R>?],
   chain: Chain<K, R>,
   from: K,
   to: K,
 ) -> Bool {
   identical(chain.from, from)
     and identical(chain.to, to)
-    and (every step in chain.steps { is_accepted(facts, step) })
+    and (every step in chain.steps { stands(facts, step) })
     and leads(chain.steps, from, to)
     and identical(ideal(chain.relation), composed(chain.steps))
 }
 
-// Whether the derivation starts at an accepted anchor, and carries its value to `key`.
+// Whether the derivation starts at a standing anchor, and carries its value to `key`.
 pub spec fn proves_value<K: Owned, R: Relation>(
-  facts: [Fact<K, R>],
+  facts: [Fact<K, R>?],
   derivation: Derivation<K, R>,
   key: K,
 ) -> Bool {
-  facts.get(derivation.anchor_number) is some(:anchor(anchor))
+  fact_at(facts, derivation.anchor_number) is some(:anchor(anchor))
     and identical(anchor, derivation.anchor)
     and proves_relation(facts, derivation.chain, anchor.key, key)
     and takes(derivation.chain.relation, anchor.value, derivation.value)
@@ -47,7 +50,7 @@ pub spec fn proves_value<K: Owned, R: Relation>(
 
 // Whether the contradiction is about this statement, and proves that it can't be true.
 pub spec fn refutes<K: Owned, R: Relation>(
-  facts: [Fact<K, R>],
+  facts: [Fact<K, R>?],
   contradiction: Contradiction<K, R>,
   refused: Fact<K, R>,
 ) -> Bool {

@@ -9,7 +9,7 @@ import ./evidence { ideal_of, leads, visits_once }
 import ./forest { Forest }
 import ./ideal { Ideal, ideal, ideal_value, takes }
 import ./laws { adds_up }
-import ./meaning { Fact, composed, is_accepted, proves_relation, proves_value, refutes }
+import ./meaning { composed, fact_at, stands, proves_relation, proves_value, refutes }
 import ./relation { Relation, is_lawful }
 import ./relations/offset
 import ./relations/parity
@@ -21,6 +21,7 @@ pub type Permutation = permutation.Permutation
 
 pub type Statement<K: Owned, R: Relation> = evidence.Statement<K, R>
 pub type Anchor<K: Owned, R: Relation> = evidence.Anchor<K, R>
+pub type Fact<K: Owned, R: Relation> = evidence.Fact<K, R>
 pub type Step<K: Owned, R: Relation> = evidence.Step<K, R>
 pub type Chain<K: Owned, R: Relation> = evidence.Chain<K, R>
 pub type Derivation<K: Owned, R: Relation> = evidence.Derivation<K, R>
@@ -36,31 +37,33 @@ pub type DisjointSets<K: Key + Owned + Copy, R: Relation> {
   anchors: Map<Size, NumberedAnchor<K, R>>,
   // How many relations and anchors have been accepted, which is the next one's number.
   pub readonly statement_count: Size,
-  // Every accepted statement, at its number.
-  accepted: ProofOnly<List<Fact<K, R>>>,
+  // Every accepted statement, at its number, for as long as it stands.
+  standing: List<Fact<K, R>?>,
 }
-  claim @accepted.size == @statement_count and @forest.roots.size == @keys.size
+  claim @standing.size == @statement_count and @forest.roots.size == @keys.size
   claim @forest.newest < @statement_count
   // The forest implies each accepted relation, and each of its links was made by one.
-  claim every fact in @accepted {
-    if fact is :relation(statement) { reflects(@keys, @forest, statement) }
+  claim every fact in @standing {
+    if fact is some(:relation(statement)) { reflects(@keys, @forest, statement) }
   }
   claim every node in 0..@keys.size {
-    if @forest.cause(node) is some(step) { cites(@keys, @accepted, step) }
+    if @forest.cause(node) is some(step) { cites(@keys, @standing, step) }
   }
   // Each accepted anchor agrees with the one that its group keeps, which was accepted too.
-  claim every fact in @accepted {
-    if fact is :anchor(anchor) { gives(@keys, @forest, @anchors, anchor.key, anchor.value) }
+  claim every fact in @standing {
+    if fact is some(:anchor(anchor)) { gives(@keys, @forest, @anchors, anchor.key, anchor.value) }
   }
   claim every root, kept in @anchors {
     @keys.position(kept.anchor.key) is some(node)
       and @forest.roots[node] == root
-      and @accepted.get(kept.number) is some(:anchor(anchor))
+      and fact_at(@standing, kept.number) is some(:anchor(anchor))
       and identical(anchor, kept.anchor)
   }
   // The one that's kept is the earliest.
-  claim every number, fact in @accepted {
-    if fact is :anchor(anchor) { is_anchored_by(@keys, @forest, @anchors, anchor.key, number) }
+  claim every number, fact in @standing {
+    if fact is some(:anchor(anchor)) {
+      is_anchored_by(@keys, @forest, @anchors, anchor.key, number)
+    }
   }
 
 type NumberedAnchor<K: Owned, R: Relation> { number: Size, anchor: Anchor<K, R> }
@@ -68,15 +71,9 @@ type NumberedAnchor<K: Owned, R: Relation> { number: Size, anchor: Anchor<K, R> 
 pub fn DisjointSets.new() -> DisjointSets<K, R> {
   claim terminates
   claim never panics
-  claim result.accepted.size == 0 and result.keys.size == 0
+  claim result.standing.size == 0 and result.keys.size == 0
 
-  DisjointSets {
-    keys: Set(),
-    forest: Forest(),
-    anchors: Map(),
-    statement_count: 0,
-    accepted: proof_only([]),
-  }
+  DisjointSets { keys: Set(), forest: Forest(), anchors: Map(), statement_count: 0, standing: [] }
 }
 
 // States that `relation` takes the value of `from` to the value of `to`, and returns the number by
@@ -86,7 +83,7 @@ pub fn DisjointSets.relate(edit self, from: read K, to: read K, relation: R) -> 
     fails Contradiction<K, R> {
   spec statement = Statement<K, R> { from, to, relation }
   claim if succeeds {
-    result == old @accepted.size and identical(@accepted, old @accepted + [:relation(statement)])
+    result == old @standing.size and identical(@standing, old @standing + [:relation(statement)])
   }
 
   claim if succeeds {
@@ -97,7 +94,7 @@ pub fn DisjointSets.relate(edit self, from: read K, to: read K, relation: R) -> 
 
   claim if fails { identical(self, old self) }
   claim if fails contradiction and is_lawful<R>() {
-    refutes(@accepted, contradiction, :relation(statement))
+    refutes(@standing, contradiction, :relation(statement))
   }
 
   stated = Statement<K, R> { from, to, relation }
@@ -109,10 +106,10 @@ pub fn DisjointSets.relate(edit self, from: read K, to: read K, relation: R) -> 
 }
 
 // Records a statement that contradicts nothing. `start` and `end` are the nodes of its keys.
-fn DisjointSets.accept(edit self, statement: Statement<K, R>, start: Size, end: Size) {
+fn DisjointSets.accept(edit self, take statement: Statement<K, R>, start: Size, end: Size) {
   proved require @keys.position(statement.from) == start and @keys.position(statement.to) == end
   proved require @allows(statement)
-  claim identical(@accepted, old @accepted + [:relation(statement)])
+  claim identical(@standing, old @standing + [:relation(old statement)])
 
   (start_root, end_root) = (@forest.root(start), @forest.root(end))
   if start_root != end_root {
@@ -123,10 +120,10 @@ fn DisjointSets.accept(edit self, statement: Statement<K, R>, start: Size, end: 
       relation: statement.relation,
     })
 
-    prove every fact in @accepted {
-      if fact is :relation(earlier) { reflects(@keys, @forest, earlier) }
+    prove every fact in @standing {
+      if fact is some(:relation(earlier)) { reflects(@keys, @forest, earlier) }
     } by {
-      if fact is :relation(earlier) { still_reflects(@keys, forest, @forest, earlier) }
+      if fact is some(:relation(earlier)) { still_reflects(@keys, forest, @forest, earlier) }
     }
 
     prove every from_value: R.Value {
@@ -154,7 +151,7 @@ fn DisjointSets.accept(edit self, statement: Statement<K, R>, start: Size, end: 
   }
 
   count_statement(edit @statement_count)
-  @accepted = proof_only(@accepted + [:relation(statement)])
+  @standing.push(:relation(statement))
 }
 
 // This overflows after 2^56 statements.
@@ -190,7 +187,7 @@ fn merge_anchors<K: Owned, R: Relation>(
 fn DisjointSets.contradiction_of(self, stated: Statement<K, R>) -> Contradiction<K, R>? {
   claim if result is none { @allows(stated) }
   claim if result is some(contradiction) and is_lawful<R>() {
-    refutes(@accepted, contradiction, :relation(stated))
+    refutes(@standing, contradiction, :relation(stated))
   }
 
   Statement { from, to, relation } = stated
@@ -217,7 +214,7 @@ pub fn DisjointSets.anchor(edit self, key: read K, value: R.Value) -> ignorable 
     fails Contradiction<K, R> {
   spec stated = Anchor<K, R> { key, value }
   claim if succeeds {
-    result == old @accepted.size and identical(@accepted, old @accepted + [:anchor(stated)])
+    result == old @standing.size and identical(@standing, old @standing + [:anchor(stated)])
   }
 
   claim if succeeds {
@@ -226,7 +223,7 @@ pub fn DisjointSets.anchor(edit self, key: read K, value: R.Value) -> ignorable 
 
   claim if fails { identical(self, old self) }
   claim if fails contradiction and is_lawful<R>() {
-    refutes(@accepted, contradiction, :anchor(stated))
+    refutes(@standing, contradiction, :anchor(stated))
   }
 
   anchor = Anchor<K, R> { key, value }
@@ -240,7 +237,7 @@ pub fn DisjointSets.anchor(edit self, key: read K, value: R.Value) -> ignorable 
   root = @forest.root(node)
   if not @anchors.has(root) { @anchors[root] = NumberedAnchor { number, anchor } }
   count_statement(edit @statement_count)
-  @accepted = proof_only(@accepted + [:anchor(stated)])
+  @standing.push(:anchor(anchor))
   number
 }
 
@@ -249,7 +246,7 @@ pub fn DisjointSets.anchor(edit self, key: read K, value: R.Value) -> ignorable 
 inline fn DisjointSets.add_key(edit self, key: read K) -> Size {
   claim @keys.position(key) == result
   claim every other: K { @keys.has(other) == ((old @keys).has(other) or other == key) }
-  claim identical(@accepted, old @accepted) and identical(@anchors, old @anchors)
+  claim identical(@standing, old @standing) and identical(@anchors, old @anchors)
   claim every other: K {
     if (old @keys).position(other) is some(node) { @keys.position(other) == node }
   }
@@ -272,6 +269,15 @@ inline fn DisjointSets.add_key(edit self, key: read K) -> Size {
   @keys.size - 1
 }
 
+// The statement that has this number, as it was made, or none if no such statement stands.
+pub fn DisjointSets.look_up(self, number: Int) -> Fact<K, R>? {
+  claim terminates
+  claim never panics
+  claim identical(result, fact_at(@standing, number))
+
+  try @standing.get(number)
+}
+
 // The relation that takes the value of `from` to the value of `to`, or none if they aren't
 // connected.
 pub fn DisjointSets.relation(self, from: read K, to: read K) -> R? {
@@ -279,22 +285,22 @@ pub fn DisjointSets.relation(self, from: read K, to: read K) -> R? {
   claim never panics
 
   // What was accepted stays true.
-  claim every fact in @accepted {
+  claim every fact in @standing {
     if is_lawful<R>()
-        and fact is :relation(statement)
+        and fact is some(:relation(statement))
         and statement.from == from
         and statement.to == to {
       identical(result, some(statement.relation))
     }
   } by {
-    if result is some(known) and fact is :relation(statement) {
+    if result is some(known) and fact is some(:relation(statement)) {
       @implies_one(from, to, known, statement.relation)
     }
   }
 
   // Every chain of accepted statements between the keys gives this answer.
   claim every chain: Chain<K, R> {
-    if is_lawful<R>() and proves_relation(@accepted, chain, from, to) {
+    if is_lawful<R>() and proves_relation(@standing, chain, from, to) {
       identical(result, some(chain.relation))
     }
   } by {
@@ -317,16 +323,16 @@ pub fn DisjointSets.explain(self, from: read K, to: read K) -> Chain<K, R>? {
   claim never panics
   claim (result is not none) == @connects(from, to)
   claim if result is some(chain) { identical(@relation(from, to), some(chain.relation)) }
-  claim if result is some(chain) and is_lawful<R>() { proves_relation(@accepted, chain, from, to) }
+  claim if result is some(chain) and is_lawful<R>() { proves_relation(@standing, chain, from, to) }
   claim if result is some(chain) { visits_once(chain.steps) }
 
   relation = try @relation(from, to)
 
   if from == to { return Chain { from, to, relation, steps: [] } }
   path = @forest.path(@keys.position(from) else never, @keys.position(to) else never)
-  prove every step in path { cites(@keys, @accepted, step) }
+  prove every step in path { cites(@keys, @standing, step) }
   steps = path.map(step => @with_keys(step))
-  prove every step in steps { is_accepted(@accepted, step) }
+  prove every step in steps { stands(@standing, step) }
   proof @follow(steps, from, to)
   proof laws.solved(ideal(relation), @to_root(from), @to_root(to))
   proof laws.solved(composed(steps), @to_root(from), @to_root(to))
@@ -334,7 +340,7 @@ pub fn DisjointSets.explain(self, from: read K, to: read K) -> Chain<K, R>? {
 }
 
 fn DisjointSets.with_keys(self, step: Step<Size, R>) -> Step<K, R> {
-  claim if cites(@keys, @accepted, step) { is_accepted(@accepted, result) }
+  claim if cites(@keys, @standing, step) { stands(@standing, result) }
   claim identical(result.start(), @keys.key_at(step.start()))
     and identical(result.end(), @keys.key_at(step.end()))
 
@@ -415,19 +421,19 @@ pub fn DisjointSets.value(self, key: read K) -> R.Value? {
   claim never panics
 
   // An accepted anchor stays true.
-  claim every fact in @accepted {
-    if is_lawful<R>() and fact is :anchor(anchor) and anchor.key == key {
+  claim every fact in @standing {
+    if is_lawful<R>() and fact is some(:anchor(anchor)) and anchor.key == key {
       identical(result, some(anchor.value))
     }
   } by {
-    if result is some(known) and fact is :anchor(anchor) {
+    if result is some(known) and fact is some(:anchor(anchor)) {
       @has_one_value(key, known, anchor.value)
     }
   }
 
   // Every derivation from accepted statements gives this answer.
   claim every derivation: Derivation<K, R> {
-    if is_lawful<R>() and proves_value(@accepted, derivation, key) {
+    if is_lawful<R>() and proves_value(@standing, derivation, key) {
       identical(result, some(derivation.value))
     }
   } by {
@@ -454,12 +460,12 @@ pub fn DisjointSets.explain_value(self, key: read K) -> Derivation<K, R>? {
   claim (result is not none) == @is_anchored(key)
   claim if @value(key) returns known { identical(result?.value, known) }
   claim if result is some(derivation) and is_lawful<R>() {
-    proves_value(@accepted, derivation, key)
+    proves_value(@standing, derivation, key)
   }
 
   claim if result is some(derivation) { visits_once(derivation.chain.steps) }
-  claim every number, fact in @accepted {
-    if fact is :anchor(anchor) and @connects(anchor.key, key) {
+  claim every number, fact in @standing {
+    if fact is some(:anchor(anchor)) and @connects(anchor.key, key) {
       result is some(derivation) and derivation.anchor_number <= number
     }
   }

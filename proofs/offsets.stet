@@ -53,10 +53,10 @@ proof fn still_reflects<K: Key + Owned, R: Relation>(
 // Whether a step between nodes is the accepted statement that has its number.
 spec fn cites<K: Key + Owned, R: Relation>(
   keys: Set<K>,
-  facts: [Fact<K, R>],
+  facts: [Fact<K, R>?],
   step: Step<Size, R>,
 ) -> Bool {
-  facts.get(step.number) is some(:relation(statement))
+  fact_at(facts, step.number) is some(:relation(statement))
     and keys.position(statement.from) == step.statement.from
     and keys.position(statement.to) == step.statement.to
     and identical(statement.relation, step.statement.relation)
@@ -66,15 +66,13 @@ spec fn cites<K: Key + Owned, R: Relation>(
 proof fn DisjointSets.follow(self, steps: [Step<K, R>], from: K, to: K) {
   claim if is_lawful<R>()
       and leads(steps, from, to)
-      and every step in steps { is_accepted(@accepted, step) } {
+      and every step in steps { stands(@standing, step) } {
     @implies(from, to, composed(steps))
   }
 
   decreases steps.size
 
-  if is_lawful<R>()
-      and leads(steps, from, to)
-      and every step in steps { is_accepted(@accepted, step) } {
+  if is_lawful<R>() and leads(steps, from, to) and every step in steps { stands(@standing, step) } {
     if steps.last() is some(last) {
       earlier = steps[..steps.size - 1]
       @follow(earlier, from, last.start())
@@ -162,7 +160,7 @@ proof fn DisjointSets.has_one_value(self, key: K, a: R.Value, b: R.Value) {
 
 // The sets agree with any derivation from accepted statements.
 proof fn DisjointSets.derive(self, derivation: Derivation<K, R>, key: K) {
-  claim if is_lawful<R>() and proves_value(@accepted, derivation, key) {
+  claim if is_lawful<R>() and proves_value(@standing, derivation, key) {
     @has_value(key, derivation.value)
   }
 

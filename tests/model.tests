@@ -1,11 +1,18 @@
 // Compares the sets with a plain list of what was accepted, which is searched for every answer.
 // Each test runs on permutations, offsets, parities, and a relation that has its own `==`.
 
-import offsets { Chain, Contradiction, Derivation, DisjointSets }
+import offsets { Chain, Contradiction, Derivation, DisjointSets, Anchor, Fact, Statement }
 import random
 import ./arithmetic { Arithmetic, Flip, Notch, Shift, Shuffle }
 
 type Said<A: Arithmetic> = relates(Int, Int, A) | equals(Int, i128)
+
+fn Said.real(self) -> Fact<Int, A.Real> {
+  match self {
+    :relates(from, to, relation) => :relation(Statement { from, to, relation: relation.real() })
+    :equals(key, value) => :anchor(Anchor { key, value: A.real_value(value) })
+  }
+}
 
 // How a key relates to each key that the statements connect it to.
 fn reach<A: Arithmetic>(facts: [Said<A>], start: Int) -> Map<Int, A> {
@@ -150,6 +157,7 @@ fn Trial.state(edit self, said: Said<A>) {
 fn Trial.check_answers(self, key_count: Int) {
   expect @sets.statement_count == @facts.size
   expect @sets.groups() == groups_of(@facts)
+  for number, fact in @facts { expect @sets.look_up(number) == fact.real() }
   for from in 0..key_count {
     found = reach(@facts, from)
     for to in 0..key_count {
