@@ -10,6 +10,15 @@ pub spec fn fact_at<K: Owned, R: Relation>(facts: [Fact<K, R>?], number: Int) ->
   if 0 <= number < facts.size { facts[number] } else { none }
 }
 
+// Whether the statement with this number stands, and names the key.
+pub spec fn names<K: Owned, R: Relation>(facts: [Fact<K, R>?], number: Int, key: K) -> Bool {
+  fact = fact_at(facts, number) else return false
+  match fact {
+    :relation(statement) => identical(statement.from, key) or identical(statement.to, key)
+    :anchor(anchor) => identical(anchor.key, key)
+  }
+}
+
 pub spec fn stands<K: Owned, R: Relation>(facts: [Fact<K, R>?], step: Step<K, R>) -> Bool {
   fact_at(facts, step.number) is some(:relation(statement)) and identical(statement, step.statement)
 }

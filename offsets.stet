@@ -9,7 +9,8 @@ import ./evidence { ideal_of, leads, visits_once }
 import ./forest { Forest }
 import ./ideal { Ideal, ideal, ideal_value, takes }
 import ./laws { adds_up }
-import ./meaning { composed, fact_at, stands, proves_relation, proves_value, refutes }
+import ./meaning { composed, fact_at, names, stands, proves_relation, proves_value, refutes }
+import ./mentions { Mentions, is_increasing }
 import ./relation { Relation, is_lawful }
 import ./relations/offset
 import ./relations/parity
@@ -39,8 +40,10 @@ pub type DisjointSets<K: Key + Owned + Copy, R: Relation> {
   pub readonly statement_count: Size,
   // Every accepted statement, at its number, for as long as it stands.
   standing: List<Fact<K, R>?>,
+  mentions: Mentions,
 }
   claim @standing.size == @statement_count and @forest.roots.size == @keys.size
+  claim @mentions.describes(@keys, @standing)
   claim @forest.newest < @statement_count
   // The forest implies each accepted relation, and each of its links was made by one.
   claim every fact in @standing {
@@ -73,7 +76,14 @@ pub fn DisjointSets.new() -> DisjointSets<K, R> {
   claim never panics
   claim result.standing.size == 0 and result.keys.size == 0
 
-  DisjointSets { keys: Set(), forest: Forest(), anchors: Map(), statement_count: 0, standing: [] }
+  DisjointSets {
+    keys: Set(),
+    forest: Forest(),
+    anchors: Map(),
+    statement_count: 0,
+    standing: [],
+    mentions: Mentions(),
+  }
 }
 
 // States that `relation` takes the value of `from` to the value of `to`, and returns the number by
@@ -150,6 +160,7 @@ fn DisjointSets.accept(edit self, take statement: Statement<K, R>, start: Size, 
     }
   }
 
+  @mentions.add(@statement_count, start, end)
   count_statement(edit @statement_count)
   @standing.push(:relation(statement))
 }
@@ -236,6 +247,7 @@ pub fn DisjointSets.anchor(edit self, key: read K, value: R.Value) -> ignorable 
   node = @add_key(key)
   root = @forest.root(node)
   if not @anchors.has(root) { @anchors[root] = NumberedAnchor { number, anchor } }
+  @mentions.add(number, node, node)
   count_statement(edit @statement_count)
   @standing.push(:anchor(anchor))
   number
@@ -266,6 +278,7 @@ inline fn DisjointSets.add_key(edit self, key: read K) -> Size {
   if @keys.position(key) is some(node) { return node }
   @keys.add(key)
   @forest.add()
+  @mentions.add_node()
   @keys.size - 1
 }
 
@@ -276,6 +289,17 @@ pub fn DisjointSets.look_up(self, number: Int) -> Fact<K, R>? {
   claim identical(result, fact_at(@standing, number))
 
   try @standing.get(number)
+}
+
+// The numbers of the standing relations and anchors that name the key, lowest first.
+pub fn DisjointSets.numbers_naming(self, key: read K) -> List<Size> {
+  claim terminates
+  claim never panics
+  claim every number: Size { result.has(number) == names(@standing, number, key) }
+  claim is_increasing(result)
+
+  node = @keys.position(key) else return []
+  @mentions.by_node[node]
 }
 
 // The relation that takes the value of `from` to the value of `to`, or none if they aren't

@@ -24,3 +24,16 @@ test "a number that hasn't been given out has no statement" {
   expect sets.relate("a", "b", Offset(2)) fails _
   expect sets.look_up(each(1, -1, Int.min_value(), Int.max_value())) is none
 }
+
+test "the statements that name a key are listed lowest first, each once" {
+  var sets = DisjointSets<Text, Offset>()
+  sets.relate("a", "b", Offset(1))
+  sets.relate("b", "b", Offset(0))
+  sets.relate("a", "c", Offset(2))
+  sets.anchor("b", Integer.from_int(7))
+  expect sets.relate("b", "c", Offset(5)) fails _
+  sets.relate("b", "c", Offset(1))
+  expect sets.numbers_naming("b") == [0, 1, 3, 4]
+  expect sets.numbers_naming("c") == [2, 4]
+  expect sets.numbers_naming("stranger").is_empty()
+}

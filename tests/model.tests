@@ -14,6 +14,22 @@ fn Said.real(self) -> Fact<Int, A.Real> {
   }
 }
 
+fn Said.names(self, key: Int) -> Bool {
+  match self {
+    :relates(from, to, _) => from == key or to == key
+    :equals(anchored, _) => anchored == key
+  }
+}
+
+fn numbers_naming<A: Arithmetic>(facts: [Said<A>], key: Int) -> List<Size> {
+  var numbers = List<Size>()
+  for number, fact in facts {
+    if fact.names(key) { numbers.push(number) }
+  }
+
+  numbers
+}
+
 // How a key relates to each key that the statements connect it to.
 fn reach<A: Arithmetic>(facts: [Said<A>], start: Int) -> Map<Int, A> {
   var found = Map.of_pairs([(start, A.unchanged())])
@@ -169,6 +185,7 @@ fn Trial.check_answers(self, key_count: Int) {
     }
 
     expect @sets.group(from) == group_of(@facts, from)
+    expect @sets.numbers_naming(from) == numbers_naming(@facts, from)
     expect @sets.value(from) == values(@facts, from).first().map(known => A.real_value(known))
     derivation = @sets.explain_value(from)
     expect derivation?.value == @sets.value(from)
