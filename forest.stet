@@ -27,15 +27,15 @@ pub type Forest<R: Relation> {
   nodes: List<Node<R>>,
   // Following `next` from any node goes once around its tree.
   next: List<Size>,
-  // The number of the statement that made the newest link, or -1 if there's none.
-  pub readonly newest: Int,
+  // For each root, the number of the statement that made its tree's newest link, or else -1.
+  pub readonly newest: ProofOnly<List<Int>>,
   // What climbing from each node would find: its root, and the relation that leads there.
   pub readonly roots: ProofOnly<List<Size>>,
   pub readonly to_roots: ProofOnly<List<Ideal<R>>>,
   rings: ProofOnly<Rings>,
   history: ProofOnly<History>,
 }
-  claim @roots.size == @nodes.size and @to_roots.size == @nodes.size
+  claim @roots.size == @nodes.size and @to_roots.size == @nodes.size and @newest.size == @nodes.size
   claim every node in 0..@nodes.size {
     if @nodes[node].link is some(link) {
       link.parent < @nodes.size
@@ -59,12 +59,12 @@ pub type Forest<R: Relation> {
   claim @history.is_consistent(@roots, @newest) and @history.explains(@nodes, @roots)
 
 pub fn Forest.new() -> Forest<R> {
-  claim result.roots.size == 0 and result.newest == -1
+  claim result.roots.size == 0
 
   Forest {
     nodes: [],
     next: [],
-    newest: -1,
+    newest: proof_only([]),
     roots: proof_only([]),
     to_roots: proof_only([]),
     rings: proof_only(Rings { places: [] }),
@@ -74,10 +74,11 @@ pub fn Forest.new() -> Forest<R> {
 
 // Adds a node in a tree of its own.
 pub fn Forest.add(edit self) {
-  claim @roots == old @roots + [old @roots.size] and @newest == old @newest
+  claim @roots == old @roots + [old @roots.size] and @newest == old @newest + [-1]
   claim identical(@to_roots, old @to_roots + [Ideal<R>.identity()])
   claim every node in 0..@roots.size { identical(@cause(node), (old self).cause(node)) }
 
+  @newest = proof_only(@newest + [-1])
   @rings = proof_only(@rings.added())
   @roots = proof_only(@roots + [@nodes.size])
   @to_roots = proof_only(@to_roots + [Ideal<R>.identity()])
@@ -196,14 +197,18 @@ pub fn Forest.relation(self, from: Size, to: Size) -> R? {
 }
 
 // Joins the two different trees that a statement connects, and returns their root. Its number has
-// to be higher than that of any earlier one.
-pub fn Forest.join(edit self, number: Size, take statement: Statement<Size, R>) -> ignorable Size {
+// to be higher than that of any link in them.
+internal fn Forest.join(
+  edit self,
+  number: Size,
+  take statement: Statement<Size, R>,
+) -> ignorable Size {
   spec from = (old statement).from
   spec to = (old statement).to
   require statement.from < @nodes.size and statement.to < @nodes.size
-  require number > @newest
+  proved require number > @newest[@roots[statement.from]] and number > @newest[@roots[statement.to]]
 
-  claim @roots.size == old @roots.size and @newest == number
+  claim @roots.size == old @roots.size and @newest == (old @newest).with_item_at(result, number)
   claim result == (old @roots)[from] or result == (old @roots)[to]
   claim every node, root in old @roots {
     @roots[node]
@@ -257,7 +262,7 @@ pub fn Forest.join(edit self, number: Size, take statement: Statement<Size, R>) 
   }
 
   spec new_cause = cause
-  @newest = number
+  @newest = proof_only(@newest.with_item_at(parent, number))
   @history = proof_only(@history.joined(@roots, number))
   @to_roots = proof_only(after)
   proof @rings.keeps_up_with_join(@next, @roots, child, parent)
@@ -280,6 +285,19 @@ pub fn Forest.join(edit self, number: Size, take statement: Statement<Size, R>) 
 
   @next.swap(child, parent)  // This splices the two rings into one.
   parent
+}
+
+// Takes a node's tree apart, so that each of its members is in a tree of its own, and returns them.
+pub fn Forest.dissolve(edit self, node: Size) -> List<Size> {
+  require node < @nodes.size
+
+  members = @members(node)
+  for member in members {
+    @nodes[member] = Node { link: none, size: 1 }
+    @next[member] = member
+  }
+
+  members
 }
 
 // The relation that a step implies from its start's root to its end's.

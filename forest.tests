@@ -15,3 +15,18 @@ test "a line of nodes makes a shallow tree, whichever way it's joined" {
 
   expect every node in 0..1000 { forest.depth(node) <= 2 }
 }
+
+test "a dissolved tree can be joined again by statements that are older than another tree's" {
+  var forest = Forest<Parity>()
+  for _ in 0..5 { forest.add() }
+  forest.join(0, Statement { from: 0, to: 1, relation: :same })
+  forest.join(1, Statement { from: 1, to: 2, relation: :opposite })
+  forest.join(2, Statement { from: 3, to: 4, relation: :opposite })
+  expect forest.dissolve(1) == [0, 1, 2]
+  expect every node in 0..3 { forest.members(node) == [node] and forest.root(node) == node }
+  expect forest.members(3) == [3, 4] and forest.relation(3, 4) == Parity.opposite
+
+  forest.join(1, Statement { from: 1, to: 2, relation: :opposite })
+  forest.join(3, Statement { from: 2, to: 3, relation: :same })
+  expect forest.path(1, 4).map(step => step.number) == [1, 3, 2]
+}

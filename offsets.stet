@@ -44,7 +44,7 @@ pub type DisjointSets<K: Key + Owned + Copy, R: Relation> {
 }
   claim @standing.size == @statement_count and @forest.roots.size == @keys.size
   claim @mentions.describes(@keys, @standing)
-  claim @forest.newest < @statement_count
+  claim every number in @forest.newest { number < @statement_count }
   // The forest implies each accepted relation, and each of its links was made by one.
   claim every fact in @standing {
     if fact is some(:relation(statement)) { reflects(@keys, @forest, statement) }

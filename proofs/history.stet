@@ -20,13 +20,16 @@ spec fn in_one_tree(roots: [Size], a: Int, b: Int) -> Bool {
 }
 
 // Whether being connected at a given time is symmetric and transitive.
-spec fn History.is_consistent(self, roots: [Size], newest: Int) -> Bool {
+spec fn History.is_consistent(self, roots: [Size], newest: [Int]) -> Bool {
   opaque
 
-  newest >= -1
+  newest.size == roots.size
+    and (every root in roots { root < roots.size })
     and (every a in 0..roots.size {
       every b in 0..roots.size {
-        if roots[a] == roots[b] { -1 <= @time(a, b) <= newest and @time(a, b) == @time(b, a) }
+        if roots[a] == roots[b] {
+          -1 <= @time(a, b) <= newest[roots[a]] and @time(a, b) == @time(b, a)
+        }
       }
     })
     and every a in 0..roots.size {
@@ -40,12 +43,12 @@ spec fn History.is_consistent(self, roots: [Size], newest: Int) -> Bool {
     }
 }
 
-proof fn History.is_symmetric(self, roots: [Size], newest: Int, a: Int, b: Int) {
+proof fn History.is_symmetric(self, roots: [Size], newest: [Int], a: Int, b: Int) {
   require @is_consistent(roots, newest) and in_one_tree(roots, a, b)
-  claim -1 <= @time(a, b) <= newest and @time(a, b) == @time(b, a)
+  claim -1 <= @time(a, b) and @time(a, b) == @time(b, a)
 }
 
-proof fn History.is_transitive(self, roots: [Size], newest: Int, a: Int, b: Int, c: Int) {
+proof fn History.is_transitive(self, roots: [Size], newest: [Int], a: Int, b: Int, c: Int) {
   require @is_consistent(roots, newest) and in_one_tree(roots, a, b) and in_one_tree(roots, b, c)
   claim @time(a, c) <= max(@time(a, b), @time(b, c))
   claim @time(a, b) == @time(b, a) and @time(b, c) == @time(c, b) and @time(a, c) == @time(c, a)
@@ -103,13 +106,16 @@ spec fn History.joined(self, roots: [Size], number: Int) -> History {
 proof fn History.stays_consistent(
   self,
   roots: [Size],
-  newest: Int,
+  newest: [Int],
   child: Size,
   parent: Size,
   number: Int,
 ) {
-  require @is_consistent(roots, newest) and child != parent and number > newest
-  claim @joined(roots, number).is_consistent(merged(roots, child, parent), number)
+  require @is_consistent(roots, newest) and child != parent
+  require child < roots.size and parent < roots.size
+  require number >= 0 and number > newest[child] and number > newest[parent]
+  claim @joined(roots, number)
+    .is_consistent(merged(roots, child, parent), newest.with_item_at(parent, number))
 }
 
 proof fn History.keeps_up_with_join<R: Relation>(
@@ -117,18 +123,16 @@ proof fn History.keeps_up_with_join<R: Relation>(
   before: [Node<R>],
   after: [Node<R>],
   roots: [Size],
-  newest: Int,
+  newest: [Int],
   child: Size,
   parent: Size,
   cause: Step<Size, R>,
 ) {
   require @is_consistent(roots, newest) and @explains(before, roots)
-  require before.size == roots.size
-    and after.size == roots.size
-    and child != parent
-    and cause.number > newest
+  require before.size == roots.size and after.size == roots.size and child != parent
   require roots.get(child) == child and roots.get(cause.start()) == child
   require roots.get(parent) == parent and roots.get(cause.end()) == parent
+  require cause.number > newest[child] and cause.number > newest[parent]
   require before[child].link is none and before[parent].link is none
   require after[child].link is some(link) and link.parent == parent and identical(link.cause, cause)
   require every node in 0..roots.size {
@@ -138,7 +142,7 @@ proof fn History.keeps_up_with_join<R: Relation>(
   claim @joined(roots, cause.number).explains(after, merged(roots, child, parent))
 
   prove every node in 0..roots.size {
-    if before[node].link is some(link) { link.cause.number <= newest }
+    if before[node].link is some(link) { link.cause.number <= newest[roots[node]] }
   }
 }
 
