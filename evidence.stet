@@ -13,6 +13,14 @@ pub data Anchor<K: Owned, R: Relation> { key: K, value: R.Value }
 // A statement of either kind.
 pub type Fact<K: Owned, R: Relation> = relation(Statement<K, R>) | anchor(Anchor<K, R>)
 
+// The key that the statement names first.
+internal fn Fact.first_key(self) -> read K {
+  match self {
+    :relation(statement) => statement.from
+    :anchor(anchor) => anchor.key
+  }
+}
+
 // An accepted statement, as it was made, with the number that it was given. A reversed step walks
 // it from `to` back to `from`.
 pub data Step<K: Owned, R: Relation> { number: Size, statement: Statement<K, R>, is_reversed: Bool }
@@ -88,6 +96,18 @@ pub fn Contradiction.numbers(self) -> List<Size> {
     :relation_differs(_, known) => known.numbers()
     :anchors_disagree(_, from, to) => from.numbers() + to.numbers()
     :value_differs(_, known) => known.numbers()
+  }
+}
+
+// Why a number couldn't be withdrawn.
+pub type WithdrawalError = not_given_out(number: Int) | already_withdrawn(number: Int)
+
+pub WithdrawalError is Shown {
+  fn text(self) -> Text {
+    match self {
+      :not_given_out(number) => "can't withdraw #{number}: that number hasn't been given out"
+      :already_withdrawn(number) => "can't withdraw #{number}: it's already withdrawn"
+    }
   }
 }
 

@@ -23,6 +23,24 @@ internal fn Mentions.add(edit self, number: Size, start: Size, end: Size) {
   if end != start { @by_node[end].push(number) }
 }
 
+// Drops the statements that no longer stand from these nodes' lists.
+internal fn Mentions.forget_withdrawn<K: Owned, R: Relation>(
+  edit self,
+  nodes: [Size],
+  facts: [Fact<K, R>?],
+) {
+  for node in nodes { @by_node[node].retain(number => facts[number] is not none) }
+}
+
+// The statements that name any of these nodes, lowest first, each once.
+internal fn Mentions.of_any(self, nodes: [Size]) -> List<Size> {
+  var numbers = List<Size>()
+  for node in nodes { numbers.extend(@by_node[node]) }
+  numbers.sort()
+  numbers.dedup()
+  numbers
+}
+
 // Whether each key's list has just the statements that name it.
 pub spec fn Mentions.describes<K: Key + Owned, R: Relation>(
   self,

@@ -3,7 +3,7 @@
 
 pub module
 
-part proofs/offsets
+part rebuild, proofs/offsets
 
 import ./evidence { ideal_of, leads, visits_once }
 import ./forest { Forest }
@@ -27,6 +27,7 @@ pub type Step<K: Owned, R: Relation> = evidence.Step<K, R>
 pub type Chain<K: Owned, R: Relation> = evidence.Chain<K, R>
 pub type Derivation<K: Owned, R: Relation> = evidence.Derivation<K, R>
 pub type Contradiction<K: Owned, R: Relation> = evidence.Contradiction<K, R>
+pub type WithdrawalError = evidence.WithdrawalError
 
 // Keys of type K, in groups whose members are related by Rs. Keys needn't be added: one that no
 // accepted statement names is in a group of its own.
@@ -253,6 +254,15 @@ pub fn DisjointSets.anchor(edit self, key: read K, value: R.Value) -> ignorable 
   number
 }
 
+// Takes back the relation or anchor that has this number. The sets are then as if it had never been
+// stated, except that every number stays as it is. If no such statement stands, it fails and
+// changes nothing.
+pub fn DisjointSets.withdraw(edit self, number: Int) fails WithdrawalError {
+  if not 0 <= number < @statement_count { fail :not_given_out(number) }
+  fact = @standing[number] else fail :already_withdrawn(number)
+  @withdraw_from(@keys.position(fact.first_key()) else never, [number])
+}
+
 // Returns the key's node, which is made if the key is new. Without `inline`, `stet prove` reports a
 // gap of its own here.
 inline fn DisjointSets.add_key(edit self, key: read K) -> Size {
@@ -389,8 +399,8 @@ pub fn DisjointSets.is_connected(self, from: read K, to: read K) -> Bool {
   @forest.root(start) == @forest.root(end)
 }
 
-// The keys that are connected to this one, itself included, in the order that they were first
-// named.
+// The keys that are connected to this one, itself included, in the order that standing statements
+// first name them.
 pub fn DisjointSets.group(self, key: read K) -> List<K> {
   claim terminates
   claim never panics
@@ -398,10 +408,11 @@ pub fn DisjointSets.group(self, key: read K) -> List<K> {
   claim @is_in_order(result)
 
   node = @keys.position(key) else return [key]
-  @forest.members(node).map(member => @keys.key_at(member))
+  if not @is_named(node) { return [key] }
+  @in_order(@forest.members(node)).map(member => @keys.key_at(member))
 }
 
-// The group of every key that an accepted statement names, ordered by their first keys.
+// The group of every key that a standing statement names, ordered by their first keys.
 pub fn DisjointSets.groups(self) -> List<List<K>> {
   claim terminates
   claim never panics
@@ -423,13 +434,21 @@ pub fn DisjointSets.groups(self) -> List<List<K>> {
     }
   }
 
-  var by_root = Map<Size, List<K>>()
+  var named = List<Size>()
   for node in 0..@keys.size {
-    invariant every earlier in 0..node { by_root.has(@forest.roots[earlier]) }
+    if @is_named(node) { named.push(node) }
+  }
+
+  ordered = @in_order(named)
+  var by_root = Map<Size, List<K>>()
+  for done, node in ordered {
+    invariant every earlier in ordered[..done] { by_root.has(@forest.roots[earlier]) }
     invariant every root, group in by_root {
       not group.is_empty() and @is_in_order(group) and every key: K {
         group.has(key)
-          == (@keys.position(key) is some(at) and at < node and @forest.roots[at] == root)
+          == (@keys.position(key) is some(at)
+            and ordered[..done].has(at)
+            and @forest.roots[at] == root)
       }
     }
 
@@ -437,6 +456,22 @@ pub fn DisjointSets.groups(self) -> List<List<K>> {
   }
 
   by_root.values()
+}
+
+// Whether a standing statement names the node's key. A key keeps its node when none does.
+fn DisjointSets.is_named(self, node: Size) -> Bool { not @mentions.by_node[node].is_empty() }
+
+// Sorts nodes by where the standing statements first name them.
+fn DisjointSets.in_order(self, take nodes: List<Size>) -> List<Size> {
+  nodes.sort_by_int(node => @first_place(node))
+  nodes
+}
+
+// Where a node's key is first named, counting two places for each statement.
+fn DisjointSets.first_place(self, node: Size) -> Int {
+  number = @mentions.by_node[node][0]
+  fact = @standing[number] else never
+  2 * number + if fact.first_key() == @keys.key_at(node) { 0 } else { 1 }
 }
 
 // The key's value, or none if its group has no anchor.

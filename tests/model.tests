@@ -5,12 +5,14 @@ import offsets { Chain, Contradiction, Derivation, DisjointSets, Anchor, Fact, S
 import random
 import ./arithmetic { Arithmetic, Flip, Notch, Shift, Shuffle }
 
-type Said<A: Arithmetic> = relates(Int, Int, A) | equals(Int, i128)
+// A withdrawn statement keeps its place in the list, and says nothing.
+type Said<A: Arithmetic> = relates(Int, Int, A) | equals(Int, i128) | withdrawn
 
-fn Said.real(self) -> Fact<Int, A.Real> {
+fn Said.real(self) -> Fact<Int, A.Real>? {
   match self {
     :relates(from, to, relation) => :relation(Statement { from, to, relation: relation.real() })
     :equals(key, value) => :anchor(Anchor { key, value: A.real_value(value) })
+    :withdrawn => none
   }
 }
 
@@ -18,6 +20,7 @@ fn Said.names(self, key: Int) -> Bool {
   match self {
     :relates(from, to, _) => from == key or to == key
     :equals(anchored, _) => anchored == key
+    :withdrawn => false
   }
 }
 
@@ -64,6 +67,7 @@ fn is_consistent<A: Arithmetic>(facts: [Said<A>]) -> Bool {
       found[from].followed_by(relation) == found[to]
     }
     :equals(key, value) => values(facts, key).all(other => other == value)
+    :withdrawn => true
   })
 }
 
@@ -77,6 +81,7 @@ fn named_keys<A: Arithmetic>(facts: [Said<A>]) -> List<Int> {
         keys.push_unique(to)
       }
       :equals(key, _) => keys.push_unique(key)
+      :withdrawn => {}
     }
   }
 
@@ -160,6 +165,7 @@ fn Trial.state(edit self, said: Said<A>) {
   number = match said {
     :relates(from, to, relation) => @sets.relate(from, to, relation.real())
     :equals(key, value) => @sets.anchor(key, A.real_value(value))
+    :withdrawn => panic("that can't be stated")
   } catch contradiction {
     check_refusal(@facts, said, contradiction)
     return
@@ -168,6 +174,18 @@ fn Trial.state(edit self, said: Said<A>) {
   expect number == @facts.size
   @facts.push(said)
   expect is_consistent(@facts)
+}
+
+fn Trial.withdraw(edit self, number: Int) {
+  match @facts.get(number) {
+    none => expect @sets.withdraw(number) fails :not_given_out(given) and given == number
+    some(:withdrawn) =>
+      expect @sets.withdraw(number) fails :already_withdrawn(given) and given == number
+    some(_) => {
+      @sets.withdraw(number) catch error { panic("{error}") }
+      @facts[number] = :withdrawn
+    }
+  }
 }
 
 fn Trial.check_answers(self, key_count: Int) {
@@ -194,21 +212,23 @@ fn Trial.check_answers(self, key_count: Int) {
 }
 
 type SmallKey = Int where 0 <= it < 6
-type Move = relate(SmallKey, SmallKey, u8) | anchor(SmallKey, u8)
+type Move = relate(SmallKey, SmallKey, u8) | anchor(SmallKey, u8) | withdraw(u8)
 
 fn try_moves<A: Arithmetic>(moves: [Move]) {
   var trial = Trial<A> {}
   for move in moves {
-    trial.state(match move {
-      :relate(from, to, pick) => :relates(from, to, A.sample(pick))
-      :anchor(key, pick) => :equals(key, A.sample_value(pick))
-    })
+    match move {
+      :relate(from, to, pick) => trial.state(:relates(from, to, A.sample(pick)))
+      :anchor(key, pick) => trial.state(:equals(key, A.sample_value(pick)))
+      // This reaches one past each end of the numbers that have been given out.
+      :withdraw(pick) => trial.withdraw(pick % (trial.facts.size + 2) - 1)
+    }
 
     trial.check_answers(6)
   }
 }
 
-test "the sets agree with the model after each statement" (moves: List<Move>) {
+test "the sets agree with the model after each call" (moves: List<Move>) {
   try_moves<Shuffle>(moves)
   try_moves<Shift>(moves)
   try_moves<Flip>(moves)
@@ -270,4 +290,35 @@ test "statements that are all true are all accepted" {
   try_true_run<Shift>(seed)
   try_true_run<Flip>(seed)
   try_true_run<Notch>(seed)
+}
+
+// Most of these statements are true of a hidden world, so a withdrawn one often has another to take
+// over. The rest are guesses, which can be accepted once a withdrawal has made room for them.
+fn try_withdrawals<A: Arithmetic>(seed: Int) {
+  var rng = random.new(seed), trial = Trial<A> {}
+  ways = List.filled_by(10, _ => A.sample(rng.below(6)))
+  origin = A.sample_value(rng.below(6))
+  for _ in 0..4 {
+    for _ in 0..8 {
+      (key, other) = (rng.below(10), rng.below(10))
+      trial.state(match rng.below(8) {
+        0 | 1 => :equals(key, ways[key].moved(origin))
+        2 => :relates(key, other, A.sample(rng.below(6)))
+        else => :relates(key, other, ways[key].undone().followed_by(ways[other]))
+      })
+    }
+
+    for _ in 0..4 {
+      trial.withdraw(rng.below(trial.facts.size))
+      trial.check_answers(10)
+    }
+  }
+}
+
+test "the sets agree with the model as groups split and join again" {
+  seed = each(0..20)
+  try_withdrawals<Shuffle>(seed)
+  try_withdrawals<Shift>(seed)
+  try_withdrawals<Flip>(seed)
+  try_withdrawals<Notch>(seed)
 }

@@ -39,3 +39,12 @@ test "a refusal over values prints the anchors" {
       #2: c is true
     """
 }
+
+test "a withdrawal that fails prints its number and why" {
+  var sets = DisjointSets<Text, Parity>()
+  sets.anchor("a", true)
+  sets.withdraw(0)
+  expect sets.withdraw(0) fails error and "{error}" == "can't withdraw #0: it's already withdrawn"
+  expect sets.withdraw(1) fails error
+    and "{error}" == "can't withdraw #1: that number hasn't been given out"
+}
