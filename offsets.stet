@@ -263,6 +263,13 @@ pub fn DisjointSets.withdraw(edit self, number: Int) fails WithdrawalError {
   @withdraw_from(@keys.position(fact.first_key()) else never, [number])
 }
 
+// Withdraws every standing statement that names the key, and returns their numbers, lowest first.
+pub fn DisjointSets.clear(edit self, key: read K) -> ignorable List<Size> {
+  numbers = @numbers_naming(key)
+  if @keys.position(key) is some(node) { @withdraw_from(node, numbers) }
+  numbers
+}
+
 // Returns the key's node, which is made if the key is new. Without `inline`, `stet prove` reports a
 // gap of its own here.
 inline fn DisjointSets.add_key(edit self, key: read K) -> Size {

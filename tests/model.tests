@@ -188,6 +188,12 @@ fn Trial.withdraw(edit self, number: Int) {
   }
 }
 
+fn Trial.clear(edit self, key: Int) {
+  numbers = numbers_naming(@facts, key)
+  expect @sets.clear(key) == numbers
+  for number in numbers { @facts[number] = :withdrawn }
+}
+
 fn Trial.check_answers(self, key_count: Int) {
   expect @sets.statement_count == @facts.size
   expect @sets.groups() == groups_of(@facts)
@@ -212,7 +218,7 @@ fn Trial.check_answers(self, key_count: Int) {
 }
 
 type SmallKey = Int where 0 <= it < 6
-type Move = relate(SmallKey, SmallKey, u8) | anchor(SmallKey, u8) | withdraw(u8)
+type Move = relate(SmallKey, SmallKey, u8) | anchor(SmallKey, u8) | withdraw(u8) | clear(SmallKey)
 
 fn try_moves<A: Arithmetic>(moves: [Move]) {
   var trial = Trial<A> {}
@@ -222,6 +228,7 @@ fn try_moves<A: Arithmetic>(moves: [Move]) {
       :anchor(key, pick) => trial.state(:equals(key, A.sample_value(pick)))
       // This reaches one past each end of the numbers that have been given out.
       :withdraw(pick) => trial.withdraw(pick % (trial.facts.size + 2) - 1)
+      :clear(key) => trial.clear(key)
     }
 
     trial.check_answers(6)
@@ -312,6 +319,9 @@ fn try_withdrawals<A: Arithmetic>(seed: Int) {
       trial.withdraw(rng.below(trial.facts.size))
       trial.check_answers(10)
     }
+
+    trial.clear(rng.below(10))
+    trial.check_answers(10)
   }
 }
 

@@ -98,3 +98,32 @@ test "keys and groups are ordered by the standing statements alone" {
   sets.relate("e", "c", Offset(1))
   expect groups_of(sets) == ["b a", "e c"]
 }
+
+test "clearing a key withdraws all that names it, and leaves a copy alone" {
+  var sets = DisjointSets<Text, Offset>()
+  sets.relate("a", "hub", Offset(1))
+  sets.relate("hub", "b", Offset(2))
+  sets.relate("hub", "hub", Offset(0))
+  sets.anchor("hub", Integer.from_int(7))
+  sets.relate("hub", "c", Offset(4))
+  sets.relate("a", "b", Offset(3))
+  before = sets
+  expect sets.numbers_naming("hub") == [0, 1, 2, 3, 4]
+  expect sets.clear("hub") == [0, 1, 2, 3, 4]
+
+  expect sets.relation("a", "b") == Offset(3) and sets.explain("a", "b")?.numbers() == [5]
+  expect before.group("hub").all(key => sets.value(key) is none)
+  expect groups_of(sets) == ["a b"] and sets.numbers_naming("a") == [5]
+  expect sets.clear("hub").is_empty() and sets.clear("stranger").is_empty()
+  expect before.value("c") == Integer.from_int(11)
+  expect before.explain_value("c")?.numbers() == [3, 4]
+}
+
+test "withdrawing from a copy leaves the original alone" {
+  var original = DisjointSets<Text, Offset>()
+  original.relate("a", "b", Offset(1))
+  var trial = copy original
+  trial.withdraw(0)
+  expect trial.relation("a", "b") is none
+  expect original.relation("a", "b") == Offset(1) and original.numbers_naming("a") == [0]
+}
