@@ -415,8 +415,7 @@ pub fn DisjointSets.group(self, key: read K) -> List<K> {
   claim @is_in_order(result)
 
   node = @keys.position(key) else return [key]
-  if not @is_named(node) { return [key] }
-  @in_order(@forest.members(node)).map(member => @keys.key_at(member))
+  @mentions.in_order(@forest.members(node)).map(member => @keys.key_at(member))
 }
 
 // The group of every key that a standing statement names, ordered by their first keys.
@@ -441,12 +440,7 @@ pub fn DisjointSets.groups(self) -> List<List<K>> {
     }
   }
 
-  var named = List<Size>()
-  for node in 0..@keys.size {
-    if @is_named(node) { named.push(node) }
-  }
-
-  ordered = @in_order(named)
+  ordered = @mentions.in_order(@mentions.named_nodes())
   var by_root = Map<Size, List<K>>()
   for done, node in ordered {
     invariant every earlier in ordered[..done] { by_root.has(@forest.roots[earlier]) }
@@ -463,22 +457,6 @@ pub fn DisjointSets.groups(self) -> List<List<K>> {
   }
 
   by_root.values()
-}
-
-// Whether a standing statement names the node's key. A key keeps its node when none does.
-fn DisjointSets.is_named(self, node: Size) -> Bool { not @mentions.by_node[node].is_empty() }
-
-// Sorts nodes by where the standing statements first name them.
-fn DisjointSets.in_order(self, take nodes: List<Size>) -> List<Size> {
-  nodes.sort_by_int(node => @first_place(node))
-  nodes
-}
-
-// Where a node's key is first named, counting two places for each statement.
-fn DisjointSets.first_place(self, node: Size) -> Int {
-  number = @mentions.by_node[node][0]
-  fact = @standing[number] else never
-  2 * number + if fact.first_key() == @keys.key_at(node) { 0 } else { 1 }
 }
 
 // The key's value, or none if its group has no anchor.

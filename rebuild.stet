@@ -10,7 +10,7 @@ fn DisjointSets.withdraw_from(edit self, node: Size, numbers: [Size]) {
   for number in numbers { @standing[number] = none }
   @anchors.swap_remove(@forest.root(node))
   members = @forest.dissolve(node)
-  @mentions.forget_withdrawn(members, @standing)
+  @mentions.forget_withdrawn(members, @keys, @standing)
   remaining = @mentions.of_any(members)
   restore_links(edit @forest, @keys, @standing, remaining)
   restore_anchors(edit @anchors, @keys, @forest, @standing, remaining)
