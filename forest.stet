@@ -4,7 +4,7 @@
 // Paths are never compressed, which lets a question be answered without changing anything, and
 // keeps each link as a record of the statement that made it.
 
-part proofs/forest, proofs/history, proofs/rings, proofs/stretches
+part proofs/forest, proofs/history, proofs/parts, proofs/rings, proofs/stretches
 
 import ./evidence { Statement, Step, ideal_of, leads, visits_once }
 import ./ideal { Ideal, ideal, ideal_value }
@@ -207,6 +207,9 @@ internal fn Forest.join(
   spec to = (old statement).to
   require statement.from < @nodes.size and statement.to < @nodes.size
   proved require number > @newest[@roots[statement.from]] and number > @newest[@roots[statement.to]]
+  proved require every node in 0..@roots.size {
+    if @cause(node) is some(step) { step.number != number }
+  }
 
   claim @roots.size == old @roots.size and @newest == (old @newest).with_item_at(result, number)
   claim result == (old @roots)[from] or result == (old @roots)[to]
@@ -218,6 +221,7 @@ internal fn Forest.join(
   claim @implies(from, to, ideal((old statement).relation))
   claim @keeps_relations_of(old self)
   claim @keeps_values_of(old self)
+  claim (old self).is_part_of(self)
   claim every node in 0..@roots.size {
     identical(@cause(node), (old self).cause(node))
       or (@cause(node) is some(step)
@@ -236,6 +240,7 @@ internal fn Forest.join(
   to_parent = @bridge(cause)
   spec before = @to_roots
   spec after = rerooted(@roots, @to_roots, child, ideal(to_parent))
+  proof @is_part_of_join(child, parent, ideal(to_parent))
   proof rerooting_keeps_answers(@roots, before, child, parent, ideal(to_parent))
   prove adds_up(ideal(to_parent), after[parent], after[child]) by { laws.cancel(ideal(to_parent)) }
 
@@ -290,14 +295,99 @@ internal fn Forest.join(
 // Takes a node's tree apart, so that each of its members is in a tree of its own, and returns them.
 pub fn Forest.dissolve(edit self, node: Size) -> List<Size> {
   require node < @nodes.size
+  spec root = (old @roots)[node]
+  claim every other: Size { result.has(other) == ((old @roots).get(other) == root) }
+  claim @roots.size == old @roots.size and @is_part_of(old self)
+  claim every other, former in old @roots {
+    if former == root {
+      @roots[other] == other and @newest[other] == -1 and @cause(other) is none
+    } else {
+      @roots[other] == former
+        and @newest[other] == (old @newest)[other]
+        and identical(@cause(other), (old self).cause(other))
+    }
+  }
 
+  prove @next.size == @nodes.size
+  proof @dissolving_leaves_a_part(root)
   members = @members(node)
-  for member in members {
+  for done, member in members {
+    invariant @nodes.size == old @nodes.size and @next.size == @nodes.size
+    invariant every other in 0..@nodes.size {
+      if members[..done].has(other) {
+        @nodes[other].link is none and @nodes[other].size == 1 and @next[other] == other
+      } else {
+        identical(@nodes[other], (old @nodes)[other]) and @next[other] == (old @next)[other]
+      }
+    }
+
     @nodes[member] = Node { link: none, size: 1 }
     @next[member] = member
   }
 
+  proof @rings.keeps_up_with_dissolve(old @next, @next, @roots, root)
+  proof @history.keeps_up_with_dissolve(old @nodes, @nodes, @roots, @newest, root)
+  @rings = proof_only(@rings.dissolved(@roots, root))
+  @newest = proof_only(reset(@newest, @roots, root, -1))
+  @to_roots = proof_only(reset(@to_roots, @roots, root, Ideal<R>.identity()))
+  @roots = proof_only(separated(@roots, root))
+
   members
+}
+
+// Takes a statement again after its tree in `whole` was dissolved. It only makes a link if its
+// nodes are still apart. Without `inline`, `stet prove` reports a gap of its own here.
+internal inline fn Forest.rejoin(
+  edit self,
+  number: Size,
+  take statement: Statement<Size, R>,
+  whole: ProofOnly<Forest<R>>,
+) {
+  spec stated = old statement
+  proved require @is_part_of(whole) and whole.roots.size == @roots.size
+  proved require whole.implies(statement.from, statement.to, ideal(statement.relation))
+  proved require every node in 0..@roots.size {
+    if whole.connects(node, statement.from) { @newest[node] < number }
+  }
+
+  proved require every node in 0..@roots.size {
+    if @cause(node) is some(step) and step.number == number {
+      step.statement.from == statement.from and step.statement.to == statement.to
+    }
+  }
+
+  claim @roots.size == old @roots.size and @is_part_of(whole) and @connects(stated.from, stated.to)
+  claim every a in 0..@roots.size {
+    every b in 0..@roots.size {
+      if (old self).connects(a, b) { @connects(a, b) }
+    }
+  }
+
+  claim every node in 0..@roots.size {
+    if whole.connects(node, stated.from) {
+      @newest[node] <= number
+    } else {
+      @roots[node] == (old @roots)[node] and @newest[node] == (old @newest)[node]
+    }
+  }
+
+  claim every node in 0..@roots.size {
+    identical(@cause(node), (old self).cause(node))
+      or (@cause(node) is some(step)
+        and step.number == number
+        and identical(step.statement, stated))
+  }
+
+  if @root(statement.from) == @root(statement.to) { return }
+  prove every node in 0..@roots.size {
+    if @cause(node) is some(step) { step.number != number }
+  } by {
+    @cause_is_inside(node)
+  }
+
+  prove every node, root in @roots { whole.connects(node, root) }
+  @join(number, statement)
+  proof @stays_part(old self, whole, stated.from, stated.to, ideal(stated.relation))
 }
 
 // The relation that a step implies from its start's root to its end's.
@@ -377,6 +467,8 @@ type Leg<R: Relation> { first: Step<Size, R>, goal: Size }
 // always climbed first, the two climbs meet just after it.
 fn Forest.first_connection(self, from: Size, to: Size) -> Step<Size, R> {
   proved require @connects(from, to) and from != to
+  claim terminates
+  claim never panics
   claim @has_cause(result)
   claim @connects(from, result.start()) and @connects(from, result.end())
   claim -1 <= @history.time(from, result.start()) < @history.time(from, to)

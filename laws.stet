@@ -25,6 +25,12 @@ pub proof fn cancel<R: Relation>(a: Ideal<R>) {
 
 pub proof fn by_identity<R: Relation>(a: Ideal<R>) { claim adds_up(Ideal<R>.identity(), a, a) }
 
+pub proof fn to_identity<R: Relation>(a: Ideal<R>) {
+  claim adds_up(a, Ideal<R>.identity(), a)
+
+  cancel(a)
+}
+
 // Two relations in a row do what their composition does.
 pub proof fn in_a_row<R: Relation>(
   first: Ideal<R>,
@@ -81,6 +87,57 @@ pub proof fn extended<R: Relation>(
       and adds_up(end, more, new_end) {
     adds_up(relation, new_end, new_start)
   }
+}
+
+// Nor does moving the root give them any other relation.
+pub proof fn retracted<R: Relation>(
+  relation: Ideal<R>,
+  start: Ideal<R>,
+  end: Ideal<R>,
+  more: Ideal<R>,
+  new_start: Ideal<R>,
+  new_end: Ideal<R>,
+) {
+  claim if adds_up(start, more, new_start) and adds_up(end, more, new_end) {
+    adds_up(relation, end, start) == adds_up(relation, new_end, new_start)
+  }
+
+  regroup(relation, end, more)
+  solved(start, new_start, more)
+  solved(relation.then(end), new_start, more)
+}
+
+// What has to be done after `start` in order to do `whole`.
+pub spec fn shift<R: Relation>(start: Ideal<R>, whole: Ideal<R>) -> Ideal<R> {
+  opaque
+
+  start.inverse().then(whole)
+}
+
+proof fn shifted<R: Relation>(start: Ideal<R>, more: Ideal<R>, whole: Ideal<R>) {
+  claim if is_lawful<R>() {
+    adds_up(start, more, whole) == identical(more, shift(start, whole))
+  }
+
+  // Each side is the other, with `start` or its inverse done first.
+  turned_around(start, whole, more)
+}
+
+// Two nodes keep their relation exactly when their relations to the root shift alike.
+pub proof fn same_shift<R: Relation>(
+  relation: Ideal<R>,
+  start: Ideal<R>,
+  end: Ideal<R>,
+  new_start: Ideal<R>,
+  new_end: Ideal<R>,
+) {
+  claim if is_lawful<R>() and adds_up(relation, end, start) {
+    adds_up(relation, new_end, new_start) == identical(shift(start, new_start), shift(end, new_end))
+  }
+
+  shifted(end, shift(end, new_end), new_end)
+  shifted(start, shift(end, new_end), new_start)
+  regroup(relation, end, shift(end, new_end))
 }
 
 // The link between two roots that gives two of their nodes the stated relation.

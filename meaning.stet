@@ -10,6 +10,17 @@ pub spec fn fact_at<K: Owned, R: Relation>(facts: [Fact<K, R>?], number: Int) ->
   if 0 <= number < facts.size { facts[number] } else { none }
 }
 
+// Whether the statements with these numbers have been withdrawn, and nothing else has changed.
+pub spec fn is_without<K: Owned, R: Relation>(
+  facts: [Fact<K, R>?],
+  before: [Fact<K, R>?],
+  numbers: [Size],
+) -> Bool {
+  facts.size == before.size and every number, fact in facts {
+    if numbers.has(number) { fact is none } else { identical(fact, before[number]) }
+  }
+}
+
 // Whether the statement with this number stands, and names the key.
 pub spec fn names<K: Owned, R: Relation>(facts: [Fact<K, R>?], number: Int, key: K) -> Bool {
   fact = fact_at(facts, number) else return false
@@ -17,6 +28,12 @@ pub spec fn names<K: Owned, R: Relation>(facts: [Fact<K, R>?], number: Int, key:
     :relation(statement) => identical(statement.from, key) or identical(statement.to, key)
     :anchor(anchor) => identical(anchor.key, key)
   }
+}
+
+pub spec fn is_named<K: Owned, R: Relation>(facts: [Fact<K, R>?], key: K) -> Bool {
+  opaque
+
+  any number in 0..facts.size { names(facts, number, key) }
 }
 
 pub spec fn stands<K: Owned, R: Relation>(facts: [Fact<K, R>?], step: Step<K, R>) -> Bool {

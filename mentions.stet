@@ -29,6 +29,8 @@ internal fn Mentions.add(edit self, number: Size, start: Size, end: Size) {
     every earlier in numbers { earlier < number }
   }
 
+  claim @is_after(old self, number, start, end)
+
   if @by_node[start].is_empty() { @first_places[start] = 2 * number }
   @by_node[start].push(number)
   if end == start { return }
@@ -43,9 +45,29 @@ internal fn Mentions.forget_withdrawn<K: Key + Owned, R: Relation>(
   nodes: [Size],
   keys: Set<K>,
   facts: [Fact<K, R>?],
+  before: ProofOnly<List<Fact<K, R>?>>,
 ) {
-  for node in nodes {
+  proved require @describes(keys, before) and every node in nodes { node < keys.size }
+  proved require facts.size == before.size
+    and every number, fact in facts { fact is none or identical(fact, before[number]) }
+  proved require every node in 0..keys.size {
+    every number, fact in facts {
+      if fact is none and names(before, number, keys.key_at(node)) { nodes.has(node) }
+    }
+  }
+
+  claim @by_node.size == keys.size and @describes(keys, facts)
+
+  for done, node in nodes {
+    invariant @by_node.size == keys.size and @first_places.size == keys.size
+    invariant every numbers in @by_node { is_increasing(numbers) }
+    invariant every other, numbers in @by_node {
+      lists(numbers, facts, keys.key_at(other))
+        or (not nodes[..done].has(other) and lists(numbers, before, keys.key_at(other)))
+    }
+
     @by_node[node].retain(number => facts[number] is not none)
+    prove lists(@by_node[node], facts, keys.key_at(node)) and is_increasing(@by_node[node])
     first = @by_node[node].first() else continue
     fact = facts[first] else never
     @first_places[node] = 2 * first + if fact.first_key() == keys.key_at(node) { 0 } else { 1 }
@@ -54,8 +76,16 @@ internal fn Mentions.forget_withdrawn<K: Key + Owned, R: Relation>(
 
 // The statements that name any of these nodes, lowest first, each once.
 internal fn Mentions.of_any(self, nodes: [Size]) -> List<Size> {
+  proved require every node in nodes { node < @by_node.size }
+  claim is_increasing(result) and @add_up_to(nodes, result)
+
   var numbers = List<Size>()
-  for node in nodes { numbers.extend(@by_node[node]) }
+  for done, node in nodes {
+    invariant @add_up_to(nodes[..done], numbers)
+
+    numbers.extend(@by_node[node])
+  }
+
   numbers.sort()
   numbers.dedup()
   numbers
@@ -63,9 +93,21 @@ internal fn Mentions.of_any(self, nodes: [Size]) -> List<Size> {
 
 // The nodes that some statement names.
 internal fn Mentions.named_nodes(self) -> List<Size> {
+  claim every node: Size {
+    result.has(node) == (node < @by_node.size and not @by_node[node].is_empty())
+  }
+
+  claim is_increasing(result)
+
   var nodes = List<Size>()
   nodes.reserve(@by_node.size)
   for node, numbers in @by_node {
+    invariant every other: Size {
+      nodes.has(other) == (other < node and not @by_node[other].is_empty())
+    }
+
+    invariant is_increasing(nodes)
+
     if not numbers.is_empty() { nodes.push(node) }
   }
 
@@ -74,9 +116,22 @@ internal fn Mentions.named_nodes(self) -> List<Size> {
 
 // Sorts nodes by where they're first named. Until something is withdrawn, that's their own order.
 internal fn Mentions.in_order(self, take nodes: List<Size>) -> List<Size> {
+  proved require is_increasing(nodes) and every node in nodes { node < @by_node.size }
+  claim every node: Size { result.has(node) == (old nodes).has(node) }
+  claim every j in 0..result.size {
+    every i in 0..j { @is_before(result[i], result[j]) }
+  }
+
   is_sorted = every i in 1..nodes.size { @first_places[nodes[i - 1]] <= @first_places[nodes[i]] }
   if not is_sorted { nodes.sort_by_int(node => @first_places[node]) }
   nodes
+}
+
+pub spec fn Mentions.is_before(self, a: Int, b: Int) -> Bool {
+  a != b
+    and @first_places.get(a) is some(earlier)
+    and @first_places.get(b) is some(later)
+    and earlier <= later
 }
 
 // Whether each key's list has just the statements that name it.
@@ -87,11 +142,83 @@ pub spec fn Mentions.describes<K: Key + Owned, R: Relation>(
 ) -> Bool {
   opaque
 
-  @by_node.size == keys.size and every node, numbers in @by_node {
-    every number: Size {
-      numbers.has(number) == names(facts, number, keys.key_at(node))
+  @by_node.size == keys.size
+    and every node, numbers in @by_node { lists(numbers, facts, keys.key_at(node)) }
+}
+
+// Whether the number has been added to the lists of these two nodes.
+pub spec fn Mentions.is_after(
+  self,
+  before: Mentions,
+  number: Size,
+  start: Size,
+  end: Size,
+) -> Bool {
+  opaque
+
+  @by_node.size == before.by_node.size and every node, numbers in before.by_node {
+    @by_node[node] == if node == start or node == end { numbers + [number] } else { numbers }
+  }
+}
+
+pub proof fn Mentions.keeps_up_with<K: Key + Owned, R: Relation>(
+  self,
+  before: Mentions,
+  keys: Set<K>,
+  facts: [Fact<K, R>?],
+  fact: Fact<K, R>,
+  number: Size,
+  start: Size,
+  end: Size,
+) {
+  require before.describes(keys, facts)
+    and number == facts.size
+    and @is_after(before, number, start, end)
+  require match fact {
+    :relation(statement) =>
+      keys.position(statement.from) == start and keys.position(statement.to) == end
+    :anchor(anchor) => keys.position(anchor.key) == start and end == start
+  }
+
+  claim @by_node.size == keys.size and @describes(keys, facts + [some(fact)])
+
+  prove every node in 0..keys.size {
+    every other: Size {
+      names(facts + [some(fact)], other, keys.key_at(node))
+        == if other == number {
+          node == start or node == end
+        } else {
+          names(facts, other, keys.key_at(node))
+        }
     }
   }
+}
+
+pub proof fn Mentions.are_given_out<K: Key + Owned, R: Relation>(
+  self,
+  keys: Set<K>,
+  facts: [Fact<K, R>?],
+) {
+  require @describes(keys, facts)
+  claim every numbers in @by_node {
+    every number in numbers { number < facts.size }
+  }
+}
+
+spec fn lists<K: Owned, R: Relation>(numbers: [Size], facts: [Fact<K, R>?], key: K) -> Bool {
+  (every number in numbers { names(facts, number, key) }) and every number in 0..facts.size {
+    if names(facts, number, key) { numbers.has(number) }
+  }
+}
+
+// Whether the numbers are just those in these nodes' lists.
+pub spec fn Mentions.add_up_to(self, nodes: [Size], numbers: [Size]) -> Bool {
+  (every node in nodes {
+    node < @by_node.size and every number in @by_node[node] { numbers.has(number) }
+  })
+    and every number in numbers {
+      any node in nodes { @by_node[node].has(number) }
+    }
 }
 
 pub spec fn is_increasing(numbers: [Size]) -> Bool {

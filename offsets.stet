@@ -3,13 +3,15 @@
 
 pub module
 
-part rebuild, proofs/offsets
+part rebuild, proofs/offsets, proofs/rebuild
 
 import ./evidence { ideal_of, leads, visits_once }
 import ./forest { Forest }
 import ./ideal { Ideal, ideal, ideal_value, takes }
 import ./laws { adds_up }
-import ./meaning { composed, fact_at, names, stands, proves_relation, proves_value, refutes }
+import ./meaning {
+  composed, fact_at, is_named, is_without, names, stands, proves_relation, proves_value, refutes,
+}
 import ./mentions { Mentions, is_increasing }
 import ./relation { Relation, is_lawful }
 import ./relations/offset
@@ -44,31 +46,18 @@ pub type DisjointSets<K: Key + Owned + Copy, R: Relation> {
   mentions: Mentions,
 }
   claim @standing.size == @statement_count and @forest.roots.size == @keys.size
-  claim @mentions.describes(@keys, @standing)
+  claim @mentions.by_node.size == @keys.size and @mentions.describes(@keys, @standing)
   claim every number in @forest.newest { number < @statement_count }
-  // The forest implies each accepted relation, and each of its links was made by one.
-  claim every fact in @standing {
-    if fact is some(:relation(statement)) { reflects(@keys, @forest, statement) }
-  }
-  claim every node in 0..@keys.size {
-    if @forest.cause(node) is some(step) { cites(@keys, @standing, step) }
-  }
-  // Each accepted anchor agrees with the one that its group keeps, which was accepted too.
+  // The forest implies each standing relation, and each of its links was made by one.
+  claim reflects_all(@keys, @forest, @standing)
+  claim cites_only(@keys, @forest, @standing)
+  // Each standing anchor agrees with the one that its group keeps, which stands too.
   claim every fact in @standing {
     if fact is some(:anchor(anchor)) { gives(@keys, @forest, @anchors, anchor.key, anchor.value) }
   }
-  claim every root, kept in @anchors {
-    @keys.position(kept.anchor.key) is some(node)
-      and @forest.roots[node] == root
-      and fact_at(@standing, kept.number) is some(:anchor(anchor))
-      and identical(anchor, kept.anchor)
-  }
+  claim are_standing(@keys, @forest, @standing, @anchors)
   // The one that's kept is the earliest.
-  claim every number, fact in @standing {
-    if fact is some(:anchor(anchor)) {
-      is_anchored_by(@keys, @forest, @anchors, anchor.key, number)
-    }
-  }
+  claim are_earliest(@keys, @forest, @standing, @anchors)
 
 type NumberedAnchor<K: Owned, R: Relation> { number: Size, anchor: Anchor<K, R> }
 
@@ -117,7 +106,8 @@ pub fn DisjointSets.relate(edit self, from: read K, to: read K, relation: R) -> 
 }
 
 // Records a statement that contradicts nothing. `start` and `end` are the nodes of its keys.
-fn DisjointSets.accept(edit self, take statement: Statement<K, R>, start: Size, end: Size) {
+// Without `inline`, `stet prove` reports a gap of its own here.
+inline fn DisjointSets.accept(edit self, take statement: Statement<K, R>, start: Size, end: Size) {
   proved require @keys.position(statement.from) == start and @keys.position(statement.to) == end
   proved require @allows(statement)
   claim identical(@standing, old @standing + [:relation(old statement)])
@@ -152,6 +142,7 @@ fn DisjointSets.accept(edit self, take statement: Statement<K, R>, start: Size, 
     }
 
     merge_anchors(edit @anchors, root, if root == start_root { end_root } else { start_root })
+    prove are_standing(@keys, @forest, @standing, @anchors)
     prove every key: K {
       every value: R.Value {
         if gives(@keys, forest, anchors, key, value) { gives(@keys, @forest, @anchors, key, value) }
@@ -161,7 +152,17 @@ fn DisjointSets.accept(edit self, take statement: Statement<K, R>, start: Size, 
     }
   }
 
+  proof @mentions.are_given_out(@keys, @standing)
   @mentions.add(@statement_count, start, end)
+  proof @mentions.keeps_up_with(
+    old @mentions,
+    @keys,
+    @standing,
+    :relation(statement),
+    @statement_count,
+    start,
+    end,
+  )
   count_statement(edit @statement_count)
   @standing.push(:relation(statement))
 }
@@ -248,7 +249,10 @@ pub fn DisjointSets.anchor(edit self, key: read K, value: R.Value) -> ignorable 
   node = @add_key(key)
   root = @forest.root(node)
   if not @anchors.has(root) { @anchors[root] = NumberedAnchor { number, anchor } }
+  spec mentions = @mentions
+  proof mentions.are_given_out(@keys, @standing)
   @mentions.add(number, node, node)
+  proof @mentions.keeps_up_with(mentions, @keys, @standing, :anchor(anchor), number, node, node)
   count_statement(edit @statement_count)
   @standing.push(:anchor(anchor))
   number
@@ -258,6 +262,21 @@ pub fn DisjointSets.anchor(edit self, key: read K, value: R.Value) -> ignorable 
 // stated, except that every number stays as it is. If no such statement stands, it fails and
 // changes nothing.
 pub fn DisjointSets.withdraw(edit self, number: Int) fails WithdrawalError {
+  claim succeeds == (fact_at(old @standing, number) is not none)
+  claim if succeeds {
+    identical(@standing, (old @standing).with_item_at(number, none))
+  }
+
+  claim if fails { identical(self, old self) }
+  claim if fails error {
+    error
+      == if 0 <= number < @statement_count {
+        :already_withdrawn(number)
+      } else {
+        :not_given_out(number)
+      }
+  }
+
   if not 0 <= number < @statement_count { fail :not_given_out(number) }
   fact = @standing[number] else fail :already_withdrawn(number)
   @withdraw_from(@keys.position(fact.first_key()) else never, [number])
@@ -265,6 +284,9 @@ pub fn DisjointSets.withdraw(edit self, number: Int) fails WithdrawalError {
 
 // Withdraws every standing statement that names the key, and returns their numbers, lowest first.
 pub fn DisjointSets.clear(edit self, key: read K) -> ignorable List<Size> {
+  claim every number: Size { result.has(number) == names(old @standing, number, key) }
+  claim is_increasing(result) and is_without(@standing, old @standing, result)
+
   numbers = @numbers_naming(key)
   if @keys.position(key) is some(node) { @withdraw_from(node, numbers) }
   numbers
@@ -415,7 +437,12 @@ pub fn DisjointSets.group(self, key: read K) -> List<K> {
   claim @is_in_order(result)
 
   node = @keys.position(key) else return [key]
-  @mentions.in_order(@forest.members(node)).map(member => @keys.key_at(member))
+  members = @mentions.in_order(@forest.members(node))
+  prove every other: K {
+    if @connects(key, other) { @keys.position(other) is some(at) and members.has(at) }
+  }
+
+  members.map(member => @keys.key_at(member))
 }
 
 // The group of every key that a standing statement names, ordered by their first keys.
@@ -426,12 +453,14 @@ pub fn DisjointSets.groups(self) -> List<List<K>> {
   // Each list is one whole group, and each key is in just one list, once.
   claim every group in result {
     not group.is_empty() and @is_in_order(group) and every key in group {
-      @keys.has(key) and every other: K { group.has(other) == @connects(key, other) }
+      is_named(@standing, key) and every other: K { group.has(other) == @connects(key, other) }
     }
   }
 
-  claim every key in @keys {
-    any group in result { group.has(key) }
+  claim every key: K {
+    if is_named(@standing, key) {
+      any group in result { group.has(key) }
+    }
   }
 
   claim every j in 0..result.size {
@@ -441,6 +470,20 @@ pub fn DisjointSets.groups(self) -> List<List<K>> {
   }
 
   ordered = @mentions.in_order(@mentions.named_nodes())
+  prove every key: K {
+    is_named(@standing, key) == (@keys.position(key) is some(node) and ordered.has(node))
+  } by {
+    @named_keys_are_listed(key)
+  }
+
+  prove every node in ordered {
+    every other in 0..@keys.size {
+      if @forest.connects(node, other) { ordered.has(other) }
+    }
+  } by {
+    @linked_keys_are_listed(other, node)
+  }
+
   var by_root = Map<Size, List<K>>()
   for done, node in ordered {
     invariant every earlier in ordered[..done] { by_root.has(@forest.roots[earlier]) }

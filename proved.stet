@@ -23,11 +23,15 @@ pub fn make_every_call<K: Key + Owned + Copy, R: Relation>(
   to: K,
   relation: R,
   value: R.Value,
+  number: Int,
 ) {
   _ = sets.relate(from, to, relation) catch _ {}
   _ = sets.anchor(from, value) catch _ {}
   _ = (sets.relation(from, to), sets.is_connected(from, to), sets.explain(from, to))
   _ = (sets.value(from), sets.explain_value(from), sets.group(from), sets.groups())
+  _ = (sets.look_up(number), sets.numbers_naming(from))
+  sets.withdraw(number) catch _ {}
+  sets.clear(from)
 }
 
 // Makes every call on any sets, so that each one's claims are proved for R. Returns whether the

@@ -133,6 +133,10 @@ proof fn History.keeps_up_with_join<R: Relation>(
   require roots.get(child) == child and roots.get(cause.start()) == child
   require roots.get(parent) == parent and roots.get(cause.end()) == parent
   require cause.number > newest[child] and cause.number > newest[parent]
+  require every node in before {
+    if node.link is some(link) { link.cause.number != cause.number }
+  }
+
   require before[child].link is none and before[parent].link is none
   require after[child].link is some(link) and link.parent == parent and identical(link.cause, cause)
   require every node in 0..roots.size {
@@ -144,6 +148,52 @@ proof fn History.keeps_up_with_join<R: Relation>(
   prove every node in 0..roots.size {
     if before[node].link is some(link) { link.cause.number <= newest[roots[node]] }
   }
+}
+
+// Dissolving a tree leaves the history as it is, since that only speaks of nodes in one tree.
+proof fn History.keeps_up_with_dissolve<R: Relation>(
+  self,
+  before: [Node<R>],
+  after: [Node<R>],
+  roots: [Size],
+  newest: [Int],
+  root: Size,
+) {
+  require @is_consistent(roots, newest) and @explains(before, roots) and roots.size <= 1 << 56
+  require before.size == roots.size and after.size == roots.size
+  require every former in roots { roots.get(former) == former }
+  require every node, former in roots {
+    if former == root { after[node].link is none } else { identical(after[node], before[node]) }
+  }
+
+  claim @is_consistent(separated(roots, root), reset(newest, roots, root, -1))
+  claim @explains(after, separated(roots, root))
+
+  prove every a in 0..roots.size {
+    every b in 0..roots.size {
+      in_one_tree(separated(roots, root), a, b)
+        == (a == b or (roots[a] == roots[b] and roots[a] != root))
+    }
+  }
+}
+
+pub proof fn Forest.cause_is_inside(self, node: Int) {
+  claim if @cause(node) is some(step) {
+    @connects(node, step.statement.from) and @connects(node, step.statement.to)
+  }
+}
+
+// A node is only connected to another if it's an end of some link's statement.
+pub proof fn Forest.is_touched(self, node: Size, other: Size) {
+  require @connects(node, other) and node != other
+  claim any linked in 0..@roots.size {
+    @cause(linked) is some(step) and (step.statement.from == node or step.statement.to == node)
+  }
+
+  decreases @history.time(node, other) + 1
+
+  first = @first_connection(node, other)
+  if first.start() != node { @is_touched(node, first.start()) }
 }
 
 // Whether neither node had a link at this time.

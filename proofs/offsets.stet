@@ -14,13 +14,43 @@ spec fn DisjointSets.connects(self, from: K, to: K) -> Bool {
       and @forest.roots[start] == @forest.roots[end])
 }
 
-// Whether the keys are in the order of their nodes, so that none is listed twice.
+// Whether the keys are in the order of their first places, and none is listed twice.
 spec fn DisjointSets.is_in_order(self, keys: [K]) -> Bool {
   every j in 0..keys.size {
     every i in 0..j {
       @keys.position(keys[i]) is some(earlier)
         and @keys.position(keys[j]) is some(later)
-        and earlier < later
+        and @mentions.is_before(earlier, later)
+    }
+  }
+}
+
+proof fn DisjointSets.named_keys_are_listed(self, key: K) {
+  claim is_named(@standing, key)
+    == (@keys.position(key) is some(node) and not @mentions.by_node[node].is_empty())
+
+  if @keys.position(key) is some(node) and @mentions.by_node[node].first() is some(first) {
+    prove names(@standing, first, key)
+  }
+}
+
+// A key is only connected to another if a statement names it: the first one on the way.
+proof fn DisjointSets.linked_keys_are_listed(self, node: Size, other: Size) {
+  claim if @forest.connects(node, other) and node != other {
+    not @mentions.by_node[node].is_empty()
+  }
+
+  if @forest.connects(node, other) and node != other {
+    @forest.is_touched(node, other)
+    prove every linked in 0..@keys.size {
+      if @forest.cause(linked) is some(step)
+          and (step.statement.from == node or step.statement.to == node) {
+        not @mentions.by_node[node].is_empty()
+      }
+    } by {
+      if @forest.cause(linked) is some(step) {
+        prove names(@standing, step.number, @keys.key_at(node))
+      }
     }
   }
 }
@@ -38,6 +68,16 @@ spec fn reflects<K: Key + Owned, R: Relation>(
   keys.position(statement.from) is some(start)
     and keys.position(statement.to) is some(end)
     and forest.implies(start, end, ideal(statement.relation))
+}
+
+spec fn reflects_all<K: Key + Owned, R: Relation>(
+  keys: Set<K>,
+  forest: Forest<R>,
+  facts: [Fact<K, R>?],
+) -> Bool {
+  every fact in facts {
+    if fact is some(:relation(statement)) { reflects(keys, forest, statement) }
+  }
 }
 
 proof fn still_reflects<K: Key + Owned, R: Relation>(
@@ -60,6 +100,16 @@ spec fn cites<K: Key + Owned, R: Relation>(
     and keys.position(statement.from) == step.statement.from
     and keys.position(statement.to) == step.statement.to
     and identical(statement.relation, step.statement.relation)
+}
+
+spec fn cites_only<K: Key + Owned, R: Relation>(
+  keys: Set<K>,
+  forest: Forest<R>,
+  facts: [Fact<K, R>?],
+) -> Bool {
+  every node in 0..keys.size {
+    if forest.cause(node) is some(step) { cites(keys, facts, step) }
+  }
 }
 
 // The forest agrees with any chain of accepted statements.
@@ -130,6 +180,31 @@ spec fn is_anchored_by<K: Key + Owned, R: Relation>(
     and forest.roots.get(node) is some(root)
     and anchors.get(root) is some(kept)
     and kept.number <= number
+}
+
+spec fn are_standing<K: Key + Owned, R: Relation>(
+  keys: Set<K>,
+  forest: Forest<R>,
+  facts: [Fact<K, R>?],
+  anchors: Map<Size, NumberedAnchor<K, R>>,
+) -> Bool {
+  every root, kept in anchors {
+    keys.position(kept.anchor.key) is some(node)
+      and forest.roots.get(node) == root
+      and fact_at(facts, kept.number) is some(:anchor(anchor))
+      and identical(anchor, kept.anchor)
+  }
+}
+
+spec fn are_earliest<K: Key + Owned, R: Relation>(
+  keys: Set<K>,
+  forest: Forest<R>,
+  facts: [Fact<K, R>?],
+  anchors: Map<Size, NumberedAnchor<K, R>>,
+) -> Bool {
+  every number, fact in facts {
+    if fact is some(:anchor(anchor)) { is_anchored_by(keys, forest, anchors, anchor.key, number) }
+  }
 }
 
 spec fn DisjointSets.has_value(self, key: K, value: R.Value) -> Bool {

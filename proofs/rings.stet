@@ -52,6 +52,26 @@ proof fn Rings.keeps_up_with_join(self, next: [Size], roots: [Size], child: Size
     )
 }
 
+spec fn Rings.dissolved(self, roots: [Size], root: Size) -> Rings {
+  Rings { places: reset(@places, roots, root, 0) }
+}
+
+proof fn Rings.keeps_up_with_dissolve(
+  self,
+  before: [Size],
+  after: [Size],
+  roots: [Size],
+  root: Size,
+) {
+  require @describes(before, roots) and roots.size <= 1 << 56
+  require before.size == roots.size and after.size == roots.size
+  require every node, former in roots {
+    after[node] == if former == root { node } else { before[node] }
+  }
+
+  claim @dissolved(roots, root).describes(after, separated(roots, root))
+}
+
 spec fn Rings.place(self, node: Int) -> Int { @places.get(node) else 0 }
 
 spec fn Rings.length(self, roots: [Size], node: Size) -> Int {
