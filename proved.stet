@@ -55,6 +55,63 @@ fn keeps_its_word<R: Relation>(
     and (not is_anchored or sets.value(key) == value)
 }
 
+// Returns whether a relation is still given back after some other statement is withdrawn, and some
+// other key is cleared.
+fn keeps_the_rest<R: Relation>(
+  take sets: DisjointSets<Int, R>,
+  from: Int,
+  to: Int,
+  relation: R,
+  key: Int,
+  number: Int,
+) -> Bool {
+  claim if is_lawful<R>() { result }
+
+  kept = sets.relate(from, to, relation) catch _ { return true }
+  sets.withdraw(number) catch _ {}
+  sets.clear(key)
+  if number == kept or key == from or key == to { return sets.look_up(kept) is none }
+  sets.look_up(kept) is not none
+    and sets.numbers_naming(to).has(kept)
+    and sets.relation(from, to) == relation
+}
+
+// Returns whether a relation that's stated and then withdrawn leaves the answers as they were.
+fn leaves_no_trace<R: Relation>(
+  take sets: DisjointSets<Int, R>,
+  from: Int,
+  to: Int,
+  relation: R,
+  key: Int,
+) -> Bool {
+  claim if is_lawful<R>() { result }
+
+  original = sets
+  number = sets.relate(from, to, relation) catch _ { return true }
+  sets.withdraw(number) catch _ { return false }
+  knows_no_more(sets, original, from, key) and knows_no_more(original, sets, from, key)
+}
+
+// Returns whether the other sets have the same relation and value, wherever the first have any.
+// They do if each statement that stands in the first stands in them, whatever either one once held.
+fn knows_no_more<R: Relation>(
+  sets: DisjointSets<Int, R>,
+  other: DisjointSets<Int, R>,
+  from: Int,
+  to: Int,
+) -> Bool {
+  claim if is_lawful<R>() and sets.stands_in(other) { result }
+
+  if sets.explain(from, to) is some(chain) {
+    proof sets.shares_chain(other, chain, from, to)
+    if other.relation(from, to) != chain.relation { return false }
+  }
+
+  derivation = sets.explain_value(to) else return true
+  proof sets.shares_derivation(other, derivation, to)
+  other.value(to) == derivation.value
+}
+
 pub fn offsets_keep_their_word(
   take sets: DisjointSets<Int, Offset>,
   from: Int,
@@ -62,6 +119,7 @@ pub fn offsets_keep_their_word(
   relation: Offset,
   key: Int,
   value: Integer,
+  number: Int,
 ) -> Bool {
   claim result
   claim terminates
@@ -69,6 +127,8 @@ pub fn offsets_keep_their_word(
 
   proof Offset.is_lawful()
   keeps_its_word(sets, from, to, relation, key, value)
+    and keeps_the_rest(sets, from, to, relation, key, number)
+    and leaves_no_trace(sets, from, to, relation, key)
 }
 
 pub fn parities_keep_their_word(
@@ -78,6 +138,7 @@ pub fn parities_keep_their_word(
   relation: Parity,
   key: Int,
   value: Bool,
+  number: Int,
 ) -> Bool {
   claim result
   claim terminates
@@ -86,6 +147,8 @@ pub fn parities_keep_their_word(
   // This meets the condition of each claim.
   proof Parity.is_lawful()
   keeps_its_word(sets, from, to, relation, key, value)
+    and keeps_the_rest(sets, from, to, relation, key, number)
+    and leaves_no_trace(sets, from, to, relation, key)
 }
 
 pub fn permutations_keep_their_word(
@@ -95,6 +158,7 @@ pub fn permutations_keep_their_word(
   relation: Permutation,
   key: Int,
   value: Int,
+  number: Int,
 ) -> Bool {
   claim result
   claim terminates
@@ -102,4 +166,6 @@ pub fn permutations_keep_their_word(
 
   proof Permutation.is_lawful()
   keeps_its_word(sets, from, to, relation, key, value)
+    and keeps_the_rest(sets, from, to, relation, key, number)
+    and leaves_no_trace(sets, from, to, relation, key)
 }

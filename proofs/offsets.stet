@@ -341,3 +341,33 @@ proof fn keeps_value<K: Key + Owned, R: Relation>(
     after.still_agrees(before, node, value, anchored, former.anchor.value)
   }
 }
+
+// Whether each statement that stands here does in the other sets too, under the same number.
+internal spec fn DisjointSets.stands_in(self, other: DisjointSets<K, R>) -> Bool {
+  every number, fact in @standing {
+    fact is none or identical(fact, fact_at(other.standing, number))
+  }
+}
+
+internal proof fn DisjointSets.shares_chain(
+  self,
+  other: DisjointSets<K, R>,
+  chain: Chain<K, R>,
+  from: K,
+  to: K,
+) {
+  claim if @stands_in(other) and proves_relation(@standing, chain, from, to) {
+    proves_relation(other.standing, chain, from, to)
+  }
+}
+
+internal proof fn DisjointSets.shares_derivation(
+  self,
+  other: DisjointSets<K, R>,
+  derivation: Derivation<K, R>,
+  key: K,
+) {
+  claim if @stands_in(other) and proves_value(@standing, derivation, key) {
+    proves_value(other.standing, derivation, key)
+  }
+}

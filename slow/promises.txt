@@ -28,9 +28,11 @@ fn is_remembered<R: Relation>(
   claim never panics except [offsets.count_statement]
   claim if is_lawful<R>() { result }
 
-  _ = sets.relate(from, to, relation) catch _ { return true }
+  sets.clear(from)
+  number = sets.relate(from, to, relation) catch _ { return true }
   _ = sets.anchor(to, value) catch _ { return true }
-  _ = sets.groups()
+  sets.withdraw(number - 1) catch _ {}
+  _ = (sets.groups(), sets.look_up(number), sets.look_up(number + 1), sets.numbers_naming(from))
   sets.is_connected(from, to)
     and sets.group(from).has(to)
     and sets.relation(from, to) == relation

@@ -22,6 +22,15 @@ fn make_every_call<R: Relation>(relation: R, value: R.Value) {
     and sets.groups().size == 1
   if not is_right { panic("an answer is wrong") }
 
+  var trial = copy sets
+  trial.withdraw(1) catch error { panic("{error}") }
+  is_withdrawn = trial.value("b") is none
+    and trial.look_up(1) is none
+    and trial.look_up(0) is some(:relation(_))
+    and trial.numbers_naming("a") == [0]
+  if not is_withdrawn { panic("the anchor has left a trace") }
+  if trial.clear("b") != [0] or trial.groups().size != 0 { panic("the key wasn't cleared") }
+
   _ = sets.anchor("b", value) catch _ { return }
   panic("a contradiction was accepted")
 }
