@@ -1,5 +1,5 @@
 # offsets
-A union-find that records how its keys relate: by differences, parities, permutations, or any reversible transformation of your own. It answers how two connected keys relate, gives values to a whole group from one anchor, and refuses a contradiction with the accepted statements that rule it out.
+A union-find that records how its keys relate: by differences, parities, permutations, or any reversible transformation of your own. It answers how two connected keys relate, gives values to a whole group from one anchor, and refuses a contradiction with the accepted statements that rule it out. If one of those is the wrong one, you can withdraw it.
 
 Add it to a program with `stet add DIR local/offsets`, where DIR is this folder.
 
@@ -17,6 +17,12 @@ fn main() {
   if clocks.value("porch") is some(seconds) { Console.print("{seconds}") }
 
   _ = clocks.relate("porch", "hall", Offset(4)) catch refusal { Console.print("{refusal}") }
+
+  // The refusal cites #1, which was mistyped.
+  if clocks.look_up(1) is some(fact) { Console.print("withdrawing that {fact}") }
+  clocks.withdraw(1)
+  clocks.relate("porch", "hall", Offset(4))
+  if clocks.explain("kitchen", "porch") is some(chain) { Console.print("{chain}") }
 }
 ```
 ```text
@@ -26,6 +32,10 @@ can't accept that porch to hall is +4:
 porch to hall is +3, because
   #1: kitchen to porch is +2, so porch to kitchen is -2
   #0: kitchen to hall is +5
+withdrawing that kitchen to porch is +2
+kitchen to porch is +1, because
+  #0: kitchen to hall is +5
+  #3: porch to hall is +4, so hall to porch is -4
 ```
 
 demo/main.stet is a longer program, with a relation of its own.
@@ -40,6 +50,10 @@ demo/main.stet is a longer program, with a relation of its own.
 | `value(key)` | The key's value, or none if its group has no anchor. |
 | `explain_value(key)` | That value as a `Derivation`: an anchor, and a chain from it. |
 | `group(key)`, `groups()` | The keys that are connected to one, and all such groups. |
+| `withdraw(number)` | Takes back a relation or an anchor. |
+| `clear(key)` | Withdraws every standing statement that names the key, and returns their numbers, lowest first. |
+| `look_up(number)` | The statement as it was made, or none if it doesn't stand. It's a `Fact`, which is `:relation(statement)` or `:anchor(anchor)`. |
+| `numbers_naming(key)` | The numbers of the standing statements that name the key, lowest first. |
 
 Keys needn't be added first. Accepted relations and anchors are numbered together from 0, and `relate` and `anchor` return that number. Evidence cites statements by it, so `numbers()` on a chain, a derivation or a refusal can lead back to your own records, such as the lines of a file.
 
@@ -53,7 +67,17 @@ A refused statement fails with a `Contradiction`, which has the statement and th
 
 Stet doesn't let one function pass on the Contradictions of two differently typed sets, so catch one of them, as the demo's `main` does.
 
-With n keys, a statement or an answer takes O(log n) compositions, and evidence takes O(log n) more for each of its steps. Every refusal builds its evidence, so to try many statements that may be false, compare with `relation` and `value` first. Memory grows with the keys, and not with statements that repeat what's known. With a million keys and `Offset`, a statement or an answer takes about a microsecond.
+### Withdrawing
+An accepted statement *stands* until it's withdrawn. The sets always answer, explain, accept and refuse as if they'd been given only the standing statements, in their order and under their numbers. So a statement that only repeated what was known takes over once it's needed, and a key that no standing statement names drops out of `groups()`. Numbers never change and are never reused, and `statement_count` includes withdrawn ones.
+
+A withdrawal that fails changes nothing. Its `WithdrawalError` is `:not_given_out(number)` or `:already_withdrawn(number)`, and can be printed.
+
+### Costs
+With n keys, a statement or an answer takes O(log n) compositions, and evidence takes O(log n) more for each of its steps. Every refusal builds its evidence, so to try many statements that may be false, compare with `relation` and `value` first. With a million keys and `Offset`, a statement or an answer takes a microsecond or two.
+
+`withdraw` and `clear` rebuild one group, once, so they take about as long as stating its standing statements afresh: O(m log m) for m of them. Other groups add nothing to that, and nor do statements that were withdrawn earlier. It's about 2 microseconds for a group of ten keys, and 40 ms to clear a hub that leaves 200,000 statements standing. `look_up` copies one statement, and `numbers_naming` copies one list, with no search.
+
+Memory grows with every accepted statement, since each is kept with a copy of its keys. A withdrawn one leaves an empty slot. A key that drops out keeps its slot too, which `groups` has to step over.
 
 ## Relations
 | Type | Meaning | Its values |
@@ -84,13 +108,16 @@ test "toggles keep the laws" (a: Toggle, b: Toggle, c: Toggle, value: u8) {
 ```
 
 ## What's proved
-These hold after any run of statements, for `Offset`, `Parity` and `Permutation`. They also hold for any relation of your own whose functions always return and keep the laws, whether or not its order matters, so long as `==` tells apart any two of its relations or values that differ at all. meaning.stet defines what it takes for evidence to be right.
-- An accepted relation or anchor stays true in every later answer. So two anchored groups never join against their anchors.
-- Two keys have a relation exactly when a chain of accepted statements connects them, and every such chain gives that same relation. The one from `explain` is such a chain, and quotes its statements as they were made.
-- A key has a value exactly when such a chain leads to it from an accepted anchor, and all of those give that same value. `explain_value` returns one, from the earliest anchor in the key's group.
+These hold after any run of calls, for `Offset`, `Parity` and `Permutation`. They also hold for any relation of your own whose functions always return and keep the laws, whether or not its order matters, so long as `==` tells apart any two of its relations or values that differ at all. meaning.stet defines what it takes for evidence to be right.
+- A standing relation or anchor is true in every answer. So two anchored groups never join against their anchors.
+- Two keys have a relation exactly when a chain of standing statements connects them, and every such chain gives that same relation. The one from `explain` is such a chain, and quotes its statements as they were made.
+- A key has a value exactly when such a chain leads to it from a standing anchor, and all of those give that same value. `explain_value` returns one, from the earliest anchor in the key's group.
 - A chain from `explain` or `explain_value` visits no key twice.
-- A statement is refused only with evidence, from accepted statements, that it's false. A refusal changes nothing.
-- `group` lists exactly the keys that are connected to the given one, each once. `groups` lists each such group once, for just the keys that accepted statements name.
+- A statement is refused only with evidence, from standing statements, that it's false. A refusal changes nothing.
+- `withdraw` takes away just that statement, and `clear` just those that name the key. So no evidence cites a withdrawn statement, and nothing is known or refused because of one.
+- `withdraw` fails exactly when no statement stands under the number. It then gives that number and the right reason, and changes nothing. No number changes or is reused.
+- `look_up` gives exactly what stands under a number. `numbers_naming` and `clear` list exactly the standing statements that name the key, lowest first, each once.
+- `group` lists exactly the keys that are connected to the given one, each once. `groups` lists each such group once, for just the keys that standing statements name.
 - No key is more than log2(n) links from its group's root. The times above rest on that.
 
 With the package's three relations, more is proved:
@@ -107,9 +134,9 @@ With the package's three relations, more is proved:
 
 ### What's only tested
 Most of these are compared with a plain list of statements, on all three relations:
-- that no chain cites a statement that only repeated what was known, and that a refusal's chains visit no key twice and need each of their statements;
-- the order of groups and of their keys, `numbers`, and how evidence is printed;
+- that no chain cites a statement that follows from earlier standing ones, which settles the chain that's given after a withdrawal, and that a refusal's chains visit no key twice and need each of their statements;
+- the order of groups and of their keys, `numbers`, and how evidence, statements and failures are printed;
 - that `Offset(5)` has the amount 5, and that `Parity.opposite` flips a value;
 - that `broken_law` catches each broken law, on either side;
-- that a million keys work, joined in three orders. The times above were measured by hand, and no check bounds a whole call's time or memory;
+- that a million keys work, joined in three orders, and that withdrawing and clearing work on large sets. The times above were measured by hand, and no check bounds a whole call's time or memory;
 - that a program can add the package and release, and that the examples above work as shown. `sh slow/promises.sh`, which the gate doesn't run, has such a program claim every call for itself.

@@ -68,7 +68,7 @@ pub spec fn visits_once<K: Owned, R: Relation>(steps: [Step<K, R>]) -> Bool {
 // The numbers of the chain's statements, in its order.
 pub fn Chain.numbers(self) -> List<Size> { @steps.map(step => step.number) }
 
-// Proves a key's value. The chain leads to that key from an accepted anchor's, and its relation
+// Proves a key's value. The chain leads to that key from a standing anchor's, and its relation
 // takes the anchor's value to `value`.
 pub data Derivation<K: Owned, R: Relation> {
   anchor_number: Size,
@@ -89,7 +89,7 @@ pub type Contradiction<K: Owned, R: Relation> =
   // The key already has another value.
   | value_differs(stated: Anchor<K, R>, known: Derivation<K, R>)
 
-// The numbers of the accepted statements that rule out the refused one. There are none if it
+// The numbers of the standing statements that rule out the refused one. There are none if it
 // contradicts itself, by saying that a key differs from that same key.
 pub fn Contradiction.numbers(self) -> List<Size> {
   match self {

@@ -32,7 +32,7 @@ pub type Contradiction<K: Owned, R: Relation> = evidence.Contradiction<K, R>
 pub type WithdrawalError = evidence.WithdrawalError
 
 // Keys of type K, in groups whose members are related by Rs. Keys needn't be added: one that no
-// accepted statement names is in a group of its own.
+// standing statement names is in a group of its own.
 pub type DisjointSets<K: Key + Owned + Copy, R: Relation> {
   // A key's position here is its node in the forest.
   keys: Set<K>,
@@ -77,7 +77,7 @@ pub fn DisjointSets.new() -> DisjointSets<K, R> {
 }
 
 // States that `relation` takes the value of `from` to the value of `to`, and returns the number by
-// which chains will cite that. If it contradicts what has been accepted, it fails and changes
+// which chains will cite that. If it contradicts the standing statements, it fails and changes
 // nothing.
 pub fn DisjointSets.relate(edit self, from: read K, to: read K, relation: R) -> ignorable Size
     fails Contradiction<K, R> {
@@ -347,7 +347,7 @@ pub fn DisjointSets.relation(self, from: read K, to: read K) -> R? {
   claim terminates
   claim never panics
 
-  // What was accepted stays true.
+  // What stands stays true.
   claim every fact in @standing {
     if is_lawful<R>()
         and fact is some(:relation(statement))
@@ -361,7 +361,7 @@ pub fn DisjointSets.relation(self, from: read K, to: read K) -> R? {
     }
   }
 
-  // Every chain of accepted statements between the keys gives this answer.
+  // Every chain of standing statements between the keys gives this answer.
   claim every chain: Chain<K, R> {
     if is_lawful<R>() and proves_relation(@standing, chain, from, to) {
       identical(result, some(chain.relation))
@@ -416,7 +416,7 @@ fn DisjointSets.with_keys(self, step: Step<Size, R>) -> Step<K, R> {
   Step { number: step.number, statement, is_reversed: step.is_reversed }
 }
 
-// Whether a chain of accepted statements leads from one key to the other.
+// Whether a chain of standing statements leads from one key to the other.
 pub fn DisjointSets.is_connected(self, from: read K, to: read K) -> Bool {
   claim terminates
   claim never panics
@@ -507,7 +507,7 @@ pub fn DisjointSets.value(self, key: read K) -> R.Value? {
   claim terminates
   claim never panics
 
-  // An accepted anchor stays true.
+  // A standing anchor stays true.
   claim every fact in @standing {
     if is_lawful<R>() and fact is some(:anchor(anchor)) and anchor.key == key {
       identical(result, some(anchor.value))
@@ -518,7 +518,7 @@ pub fn DisjointSets.value(self, key: read K) -> R.Value? {
     }
   }
 
-  // Every derivation from accepted statements gives this answer.
+  // Every derivation from standing statements gives this answer.
   claim every derivation: Derivation<K, R> {
     if is_lawful<R>() and proves_value(@standing, derivation, key) {
       identical(result, some(derivation.value))

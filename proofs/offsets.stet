@@ -1,4 +1,4 @@
-// How the fields of DisjointSets stand for the accepted statements.
+// How the fields of DisjointSets represent the standing statements.
 
 part of offsets
 
@@ -34,7 +34,7 @@ proof fn DisjointSets.named_keys_are_listed(self, key: K) {
   }
 }
 
-// A key is only connected to another if a statement names it: the first one on the way.
+// A key is only connected to another if a standing statement names it.
 proof fn DisjointSets.linked_keys_are_listed(self, node: Size, other: Size) {
   claim if @forest.connects(node, other) and node != other {
     not @mentions.by_node[node].is_empty()
@@ -59,7 +59,7 @@ spec fn DisjointSets.implies(self, from: K, to: K, relation: Ideal<R>) -> Bool {
   @connects(from, to) and adds_up(relation, @to_root(to), @to_root(from))
 }
 
-// Whether the forest says what an accepted statement does.
+// Whether the forest says what a standing statement does.
 spec fn reflects<K: Key + Owned, R: Relation>(
   keys: Set<K>,
   forest: Forest<R>,
@@ -90,7 +90,7 @@ proof fn still_reflects<K: Key + Owned, R: Relation>(
   claim if reflects(keys, before, statement) { reflects(keys, after, statement) }
 }
 
-// Whether a step between nodes is the accepted statement that has its number.
+// Whether a step between nodes is the standing statement that has its number.
 spec fn cites<K: Key + Owned, R: Relation>(
   keys: Set<K>,
   facts: [Fact<K, R>?],
@@ -112,7 +112,7 @@ spec fn cites_only<K: Key + Owned, R: Relation>(
   }
 }
 
-// The forest agrees with any chain of accepted statements.
+// The forest agrees with any chain of standing statements.
 proof fn DisjointSets.follow(self, steps: [Step<K, R>], from: K, to: K) {
   claim if is_lawful<R>()
       and leads(steps, from, to)
@@ -233,7 +233,7 @@ proof fn DisjointSets.has_one_value(self, key: K, a: R.Value, b: R.Value) {
   laws.kept_apart(@to_root(key), ideal_value<R>(a), ideal_value<R>(b))
 }
 
-// The sets agree with any derivation from accepted statements.
+// The sets agree with any derivation from standing statements.
 proof fn DisjointSets.derive(self, derivation: Derivation<K, R>, key: K) {
   claim if is_lawful<R>() and proves_value(@standing, derivation, key) {
     @has_value(key, derivation.value)
