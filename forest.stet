@@ -438,6 +438,7 @@ internal fn Forest.path(self, from: Size, to: Size) -> List<Step<Size, R>> {
       @connects(leg.first.end(), leg.goal) and @connects(leg.first.start(), leg.goal)
     }
 
+    // The stretches of the way share no node, so no step comes back to one.
     invariant visits_once(steps) and @keeps_apart(steps, at, goal, postponed)
     decreases @history.work(at, goal)
       + postponed.sum(leg => @history.work(leg.first.end(), leg.goal))

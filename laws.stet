@@ -25,11 +25,7 @@ pub proof fn cancel<R: Relation>(a: Ideal<R>) {
 
 pub proof fn by_identity<R: Relation>(a: Ideal<R>) { claim adds_up(Ideal<R>.identity(), a, a) }
 
-pub proof fn to_identity<R: Relation>(a: Ideal<R>) {
-  claim adds_up(a, Ideal<R>.identity(), a)
-
-  cancel(a)
-}
+pub proof fn to_identity<R: Relation>(a: Ideal<R>) { claim adds_up(a, Ideal<R>.identity(), a) }
 
 // Two relations in a row do what their composition does.
 pub proof fn in_a_row<R: Relation>(
@@ -137,7 +133,6 @@ pub proof fn same_shift<R: Relation>(
 
   shifted(end, shift(end, new_end), new_end)
   shifted(start, shift(end, new_end), new_start)
-  regroup(relation, end, shift(end, new_end))
 }
 
 // The link between two roots that gives two of their nodes the stated relation.

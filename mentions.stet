@@ -102,12 +102,6 @@ internal fn Mentions.named_nodes(self) -> List<Size> {
   var nodes = List<Size>()
   nodes.reserve(@by_node.size)
   for node, numbers in @by_node {
-    invariant every other: Size {
-      nodes.has(other) == (other < node and not @by_node[other].is_empty())
-    }
-
-    invariant is_increasing(nodes)
-
     if not numbers.is_empty() { nodes.push(node) }
   }
 
@@ -181,17 +175,6 @@ pub proof fn Mentions.keeps_up_with<K: Key + Owned, R: Relation>(
   }
 
   claim @by_node.size == keys.size and @describes(keys, facts + [some(fact)])
-
-  prove every node in 0..keys.size {
-    every other: Size {
-      names(facts + [some(fact)], other, keys.key_at(node))
-        == if other == number {
-          node == start or node == end
-        } else {
-          names(facts, other, keys.key_at(node))
-        }
-    }
-  }
 }
 
 pub proof fn Mentions.are_given_out<K: Key + Owned, R: Relation>(

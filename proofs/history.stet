@@ -168,13 +168,6 @@ proof fn History.keeps_up_with_dissolve<R: Relation>(
 
   claim @is_consistent(separated(roots, root), reset(newest, roots, root, -1))
   claim @explains(after, separated(roots, root))
-
-  prove every a in 0..roots.size {
-    every b in 0..roots.size {
-      in_one_tree(separated(roots, root), a, b)
-        == (a == b or (roots[a] == roots[b] and roots[a] != root))
-    }
-  }
 }
 
 pub proof fn Forest.cause_is_inside(self, node: Int) {

@@ -28,10 +28,6 @@ spec fn DisjointSets.is_in_order(self, keys: [K]) -> Bool {
 proof fn DisjointSets.named_keys_are_listed(self, key: K) {
   claim is_named(@standing, key)
     == (@keys.position(key) is some(node) and not @mentions.by_node[node].is_empty())
-
-  if @keys.position(key) is some(node) and @mentions.by_node[node].first() is some(first) {
-    prove names(@standing, first, key)
-  }
 }
 
 // A key is only connected to another if a standing statement names it.

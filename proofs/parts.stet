@@ -78,12 +78,10 @@ pub proof fn Forest.stays_part(
   prove every node, root in before.roots { @shifts_alike(whole, node, root) } by {
     prove @implies(node, root, before.to_roots[node])
       and whole.implies(node, root, before.to_roots[node])
-    @compare_shifts(whole, node, root, before.to_roots[node])
   }
 
   @compare_shifts(whole, from, to, relation)
   prove every node, root in @roots { whole.implies(node, root, @to_roots[node]) } by {
-    prove @shifts_alike(whole, node, root)
     laws.to_identity(@to_roots[node])
     @compare_shifts(whole, node, root, @to_roots[node])
   }

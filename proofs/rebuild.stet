@@ -101,7 +101,6 @@ proof fn finds_whole_tree<K: Key + Owned, R: Relation>(
     if tree_of(keys, forest, facts, number) == root { numbers.has(number) }
   } by {
     if facts[number] is some(fact) and keys.position(fact.first_key()) is some(node) {
-      prove members.has(node) and names(facts, number, keys.key_at(node))
       prove mentions.by_node[node].has(number)
     }
   }
@@ -114,7 +113,6 @@ proof fn DisjointSets.other_links_stand(self, facts: [Fact<K, R>?], withdrawn: [
   claim every node, other in @forest.roots {
     if other != root and @forest.cause(node) is some(step) { cites(@keys, facts, step) }
   } by {
-    @forest.cause_is_inside(node)
     if @forest.cause(node) is some(step) {
       prove tree_of(@keys, @forest, @standing, step.number) == other
     }
