@@ -129,7 +129,7 @@ With the package's three relations, more is proved:
 - Nothing proves or checks that your own relation keeps the laws, or that its functions return. If it breaks a law, answers may be wrong.
 - The proofs say nothing of the answers if your relation or its value has its own `equals`, or holds a Map or a Set, whose `==` ignores order. One with its own `equals` is tested.
 - `stet add` still reports calls of `panic`, unproved guards and loops that may not end, since it counts those without reading the claims. The guards stay in your build as run-time checks. A `must` line here would shorten that report, but made importers' releases fail.
-- To rely on a claim, put one on your own function, and cite `Offset.is_lawful()` or its like, as slow/promises.txt does. With a relation of your own, that proof may need steps. It's also the only way to prove that `relate` and `anchor` end without a panic on your relation.
+- To rely on a claim, put one on your own function, and cite `Offset.is_lawful()` or its like, as slow/promises.txt does. With a relation of your own, that proof may need steps. It's also the only way to prove that `relate`, `anchor`, `withdraw` and `clear` end without a panic on your relation.
 - A program that says `must not panic` can't call `relate`. Say `must only panic explicitly`, and put `claim never panics except [offsets.count_statement]` on your function.
 
 ### What's only tested
