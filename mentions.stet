@@ -39,6 +39,18 @@ internal fn Mentions.add(edit self, number: Size, start: Size, end: Size) {
   @by_node[end].push(number)
 }
 
+// Notes a statement again after it was forgotten, in its place among the others.
+internal fn Mentions.put_back(edit self, number: Size, start: Size, end: Size) {
+  @insert(number, start, 2 * number)
+  if end != start { @insert(number, end, 2 * number + 1) }
+}
+
+fn Mentions.insert(edit self, number: Size, node: Size, place: Int) {
+  at = @by_node[node].partition_point(other => other < number)
+  @by_node[node].insert(at, number)
+  if at == 0 { @first_places[node] = place }
+}
+
 // Drops the statements that no longer stand from these nodes' lists.
 internal fn Mentions.forget_withdrawn<K: Key + Owned, R: Relation>(
   edit self,

@@ -277,8 +277,7 @@ pub fn DisjointSets.withdraw(edit self, number: Int) fails WithdrawalError {
       }
   }
 
-  if not 0 <= number < @statement_count { fail :not_given_out(number) }
-  fact = @standing[number] else fail :already_withdrawn(number)
+  some(some(fact)) = @standing.get(number) else fail @why_missing(number)
   @withdraw_from(@keys.position(fact.first_key()) else never, [number])
 }
 
@@ -290,6 +289,31 @@ pub fn DisjointSets.clear(edit self, key: read K) -> ignorable List<Size> {
   numbers = @numbers_naming(key)
   if @keys.position(key) is some(node) { @withdraw_from(node, numbers) }
   numbers
+}
+
+// Withdraws the statement that has this number, states `fact`, and returns its new number. If no
+// such statement stands, or `fact` contradicts the others that do, it fails and changes nothing.
+pub fn DisjointSets.replace(edit self, number: Int, fact: Fact<K, R>) -> ignorable Size
+    fails WithdrawalError | Contradiction<K, R> {
+  former = @look_up(number) else fail @why_missing(number)
+  members = @forest.members(@keys.position(former.first_key()) else never)
+  @withdraw(number)
+  @state(fact) catch refusal {
+    @put_back(number, former, members, proof_only(old self))
+    fail refusal
+  }
+}
+
+fn DisjointSets.state(edit self, fact: Fact<K, R>) -> Size fails Contradiction<K, R> {
+  match fact {
+    :relation(statement) => @relate(statement.from, statement.to, statement.relation)
+    :anchor(anchor) => @anchor(anchor.key, anchor.value)
+  }
+}
+
+// Why no statement stands under this number.
+fn DisjointSets.why_missing(self, number: Int) -> WithdrawalError {
+  if 0 <= number < @statement_count { :already_withdrawn(number) } else { :not_given_out(number) }
 }
 
 // Returns the key's node, which is made if the key is new. Without `inline`, `stet prove` reports a

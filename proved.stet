@@ -2,7 +2,7 @@
 // claims hold of them with no condition.
 
 import big { Integer }
-import ./offsets { DisjointSets }
+import ./offsets { DisjointSets, Fact }
 import ./relation { Relation, broken_law, is_lawful }
 import ./relations/offset { Offset, equal_by_value }
 import ./relations/parity { Parity }
@@ -24,6 +24,7 @@ pub fn make_every_call<K: Key + Owned + Copy, R: Relation>(
   relation: R,
   value: R.Value,
   number: Int,
+  fact: Fact<K, R>,
 ) {
   _ = sets.relate(from, to, relation) catch _ {}
   _ = sets.anchor(from, value) catch _ {}
@@ -32,6 +33,7 @@ pub fn make_every_call<K: Key + Owned + Copy, R: Relation>(
   _ = (sets.look_up(number), sets.numbers_naming(from))
   sets.withdraw(number) catch _ {}
   sets.clear(from)
+  _ = sets.replace(number, fact) catch _ {}
 }
 
 // Makes every call on any sets, so that each one's claims are proved for R. Returns whether the

@@ -1,4 +1,5 @@
-// Puts a group together again from its standing statements, once some have been withdrawn.
+// Puts a group together again from its standing statements, once some have been withdrawn, or one
+// has been put back.
 //
 // They're taken in their first order, so the same ones are cited as if the others had never been
 // made. They agreed before, so they aren't checked again.
@@ -29,6 +30,31 @@ fn DisjointSets.withdraw_from(edit self, node: Size, numbers: [Size]) {
   proof before.other_anchors_stand(@forest, @standing, @anchors, numbers, remaining, root)
   restore_anchors(edit @anchors, @keys, @forest, @standing, remaining)
   proof before.anchors_still_agree(@forest, @standing, @anchors, numbers)
+}
+
+// Undoes the withdrawal of one statement from the sets `before`, where its group had these members.
+fn DisjointSets.put_back(
+  edit self,
+  number: Size,
+  take fact: Fact<K, R>,
+  members: [Size],
+  before: ProofOnly<DisjointSets<K, R>>,
+) {
+  start = @keys.position(fact.first_key()) else never
+  end = @keys.position(fact.last_key()) else never
+  spec (whole, root) = (before.forest, before.forest.roots[start])
+  @mentions.put_back(number, start, end)
+  @standing[number] = fact
+
+  // Later statements may have taken over from it, so joining the parts again isn't enough.
+  for member in members {
+    _ = @forest.dissolve(member)
+    @anchors.swap_remove(member)
+  }
+
+  numbers = @mentions.of_any(members)
+  restore_links(edit @forest, @keys, @standing, numbers, proof_only(whole), proof_only(root))
+  restore_anchors(edit @anchors, @keys, @forest, @standing, numbers)
 }
 
 fn strike_out<K: Owned, R: Relation>(edit facts: List<Fact<K, R>?>, numbers: [Size]) {

@@ -1,4 +1,4 @@
-import offsets { DisjointSets, Offset, Parity }
+import offsets { Anchor, DisjointSets, Fact, Offset, Parity }
 
 test "a refused relation prints its chain" {
   var sets = DisjointSets<Text, Offset>()
@@ -47,4 +47,21 @@ test "a withdrawal that fails prints its number and why" {
   expect sets.withdraw(0) fails error and "{error}" == "can't withdraw #0: it's already withdrawn"
   expect sets.withdraw(1) fails error
     and "{error}" == "can't withdraw #1: that number hasn't been given out"
+}
+
+test "a replacement that fails prints as a withdrawal or a refusal does" {
+  var sets = DisjointSets<Text, Parity>()
+  sets.anchor("a", true)
+  sets.anchor("b", true)
+  fact: Fact<Text, Parity> = :anchor(Anchor { key: "b", value: false })
+  expect sets.replace(2, fact) fails error
+    and "{error}" == "can't withdraw #2: that number hasn't been given out"
+  expect sets.replace(0, fact) fails error and "{error}" == """
+    can't accept that b is false:
+    b is true, because
+      #1: b is true
+    """
+  sets.withdraw(0)
+  expect sets.replace(0, fact) fails error
+    and "{error}" == "can't withdraw #0: it's already withdrawn"
 }
