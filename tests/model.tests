@@ -1,7 +1,9 @@
 // Compares the sets with a plain list of what was accepted, which is searched for every answer.
 // Each test runs on permutations, offsets, parities, and a relation that has its own `==`.
 
-import offsets { Chain, Contradiction, Derivation, DisjointSets, Anchor, Fact, Statement }
+import offsets {
+  Chain, Contradiction, Derivation, DisjointSets, Anchor, Fact, Statement, WithdrawalError,
+}
 import random
 import ./arithmetic { Arithmetic, Flip, Notch, Shift, Shuffle }
 
@@ -188,6 +190,30 @@ fn Trial.withdraw(edit self, number: Int) {
   }
 }
 
+// A replacement that fails leaves the list as it was, which `check_answers` then holds the sets to.
+fn Trial.replace(edit self, number: Int, said: Said<A>) {
+  fact = said.real() else panic("that can't be stated")
+  match @facts.get(number) {
+    none => expect @sets.replace(number, fact) fails :not_given_out(given) and given == number
+    some(:withdrawn) =>
+      expect @sets.replace(number, fact) fails :already_withdrawn(given) and given == number
+    some(_) => {
+      var others = copy @facts
+      others[number] = :withdrawn
+      new_number = {
+        @sets.replace(number, fact) catch WithdrawalError { panic("#{number} stands") }
+      } catch contradiction {
+        check_refusal(others, said, contradiction)
+        return
+      }
+
+      expect new_number == @facts.size
+      @facts = others + [said]
+      expect is_consistent(@facts)
+    }
+  }
+}
+
 fn Trial.clear(edit self, key: Int) {
   numbers = numbers_naming(@facts, key)
   expect @sets.clear(key) == numbers
@@ -218,7 +244,17 @@ fn Trial.check_answers(self, key_count: Int) {
 }
 
 type SmallKey = Int where 0 <= it < 6
-type Move = relate(SmallKey, SmallKey, u8) | anchor(SmallKey, u8) | withdraw(u8) | clear(SmallKey)
+
+type Move =
+  | relate(SmallKey, SmallKey, u8)
+  | anchor(SmallKey, u8)
+  | withdraw(u8)
+  | clear(SmallKey)
+  | replace_by_relation(u8, SmallKey, SmallKey, u8)
+  | replace_by_anchor(u8, SmallKey, u8)
+
+// This reaches one past each end of the numbers that have been given out.
+fn Trial.pick_number(self, pick: u8) -> Int { pick % (@facts.size + 2) - 1 }
 
 fn try_moves<A: Arithmetic>(moves: [Move]) {
   var trial = Trial<A> {}
@@ -226,9 +262,12 @@ fn try_moves<A: Arithmetic>(moves: [Move]) {
     match move {
       :relate(from, to, pick) => trial.state(:relates(from, to, A.sample(pick)))
       :anchor(key, pick) => trial.state(:equals(key, A.sample_value(pick)))
-      // This reaches one past each end of the numbers that have been given out.
-      :withdraw(pick) => trial.withdraw(pick % (trial.facts.size + 2) - 1)
+      :withdraw(pick) => trial.withdraw(trial.pick_number(pick))
       :clear(key) => trial.clear(key)
+      :replace_by_relation(which, from, to, pick) =>
+        trial.replace(trial.pick_number(which), :relates(from, to, A.sample(pick)))
+      :replace_by_anchor(which, key, pick) =>
+        trial.replace(trial.pick_number(which), :equals(key, A.sample_value(pick)))
     }
 
     trial.check_answers(6)
@@ -331,4 +370,37 @@ test "the sets agree with the model as groups split and join again" {
   try_withdrawals<Shift>(seed)
   try_withdrawals<Flip>(seed)
   try_withdrawals<Notch>(seed)
+}
+
+// The sets start with cycles and spare anchors, all true of a hidden world. So a guess that
+// replaces one is often refused, after some other statement has taken over from it.
+fn try_replacements<A: Arithmetic>(seed: Int) {
+  var rng = random.new(seed), trial = Trial<A> {}
+  ways = List.filled_by(8, _ => A.sample(rng.below(6)))
+  origin = A.sample_value(rng.below(6))
+  for round in 0..30 {
+    (key, other) = (rng.below(8), rng.below(8))
+    is_guess = round >= 10 and rng.below(3) > 0
+    said: Said<A> = match (rng.below(4) == 0, is_guess) {
+      (true, true) => :equals(key, A.sample_value(rng.below(6)))
+      (true, false) => :equals(key, ways[key].moved(origin))
+      (false, true) => :relates(key, other, A.sample(rng.below(6)))
+      (false, false) => :relates(key, other, ways[key].undone().followed_by(ways[other]))
+    }
+
+    if round < 10 {
+      trial.state(said)
+    } else {
+      trial.replace(rng.below(trial.facts.size), said)
+      trial.check_answers(8)
+    }
+  }
+}
+
+test "the sets agree with the model as replacements are accepted and refused" {
+  seed = each(0..20)
+  try_replacements<Shuffle>(seed)
+  try_replacements<Shift>(seed)
+  try_replacements<Flip>(seed)
+  try_replacements<Notch>(seed)
 }
