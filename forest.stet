@@ -335,6 +335,44 @@ pub fn Forest.dissolve(edit self, node: Size) -> List<Size> {
   members
 }
 
+// Dissolves each tree that these members are now in. They were the tree of `root` in `whole`.
+// Without `inline`, `stet prove` reports a gap of its own here.
+internal inline fn Forest.dissolve_parts(
+  edit self,
+  members: [Size],
+  whole: ProofOnly<Forest<R>>,
+  root: ProofOnly<Size>,
+) {
+  proved require @is_part_of(whole) and whole.roots.size == @roots.size
+  proved require every node: Size { members.has(node) == (whole.roots.get(node) == root) }
+  claim @roots.size == old @roots.size and @is_part_of(whole)
+  claim every node, former in whole.roots {
+    if former == root {
+      @newest[node] == -1 and @cause(node) is none
+    } else {
+      @roots[node] == (old @roots)[node]
+        and @newest[node] == (old @newest)[node]
+        and identical(@cause(node), (old self).cause(node))
+    }
+  }
+
+  for done, member in members {
+    invariant @roots.size == old @roots.size and @is_part_of(whole)
+    invariant every node in members[..done] { @newest[node] == -1 and @cause(node) is none }
+    invariant every node, former in whole.roots {
+      former == root
+        or (@roots[node] == (old @roots)[node]
+          and @newest[node] == (old @newest)[node]
+          and identical(@cause(node), (old self).cause(node)))
+    }
+
+    spec part = self
+    proof @roots_stay_inside(whole)
+    _ = @dissolve(member)
+    proof @is_part_through(part, whole)
+  }
+}
+
 // Takes a statement again after its tree in `whole` was dissolved. It only makes a link if its
 // nodes are still apart. Without `inline`, `stet prove` reports a gap of its own here.
 internal inline fn Forest.rejoin(

@@ -1,7 +1,7 @@
 // Finds the standing statements that name a key, without a search.
 
 import ./evidence { Fact }
-import ./meaning { names }
+import ./meaning { fact_at, is_without, names }
 import ./relation { Relation }
 
 pub type Mentions {
@@ -41,11 +41,18 @@ internal fn Mentions.add(edit self, number: Size, start: Size, end: Size) {
 
 // Notes a statement again after it was forgotten, in its place among the others.
 internal fn Mentions.put_back(edit self, number: Size, start: Size, end: Size) {
+  proved require start < @by_node.size and end < @by_node.size
+  proved require not @by_node[start].has(number) and not @by_node[end].has(number)
+  claim @has_regained(old self, number, start, end)
+
   @insert(number, start, 2 * number)
   if end != start { @insert(number, end, 2 * number + 1) }
 }
 
 fn Mentions.insert(edit self, number: Size, node: Size, place: Int) {
+  proved require node < @by_node.size and not @by_node[node].has(number)
+  claim @has_regained(old self, number, node, node)
+
   at = @by_node[node].partition_point(other => other < number)
   @by_node[node].insert(at, number)
   if at == 0 { @first_places[node] = place }
@@ -187,6 +194,42 @@ pub proof fn Mentions.keeps_up_with<K: Key + Owned, R: Relation>(
   }
 
   claim @by_node.size == keys.size and @describes(keys, facts + [some(fact)])
+}
+
+// Whether the number is now somewhere in the lists of these two nodes, and nothing else is new.
+pub spec fn Mentions.has_regained(
+  self,
+  before: Mentions,
+  number: Size,
+  start: Size,
+  end: Size,
+) -> Bool {
+  opaque
+
+  @by_node.size == before.by_node.size and every node, numbers in before.by_node {
+    every other: Size {
+      @by_node[node].has(other)
+        == (numbers.has(other) or (other == number and (node == start or node == end)))
+    }
+  }
+}
+
+pub proof fn Mentions.catches_up_with<K: Key + Owned, R: Relation>(
+  self,
+  before: Mentions,
+  keys: Set<K>,
+  others: [Fact<K, R>?],
+  facts: [Fact<K, R>?],
+  number: Size,
+  start: Size,
+  end: Size,
+) {
+  require before.describes(keys, others) and is_without(others, facts, [number])
+  require @has_regained(before, number, start, end)
+  require fact_at(facts, number) is some(fact)
+    and keys.position(fact.first_key()) == start
+    and keys.position(fact.last_key()) == end
+  claim @by_node.size == keys.size and @describes(keys, facts)
 }
 
 pub proof fn Mentions.are_given_out<K: Key + Owned, R: Relation>(

@@ -97,6 +97,7 @@ pub fn DisjointSets.relate(edit self, from: read K, to: read K, relation: R) -> 
     refutes(@standing, contradiction, :relation(statement))
   }
 
+  _unused: ProofOnly<Bool> = proof_only(true)  // See `replace`.
   stated = Statement<K, R> { from, to, relation }
   if @contradiction_of(stated) is some(contradiction) { fail contradiction }
 
@@ -239,6 +240,7 @@ pub fn DisjointSets.anchor(edit self, key: read K, value: R.Value) -> ignorable 
     refutes(@standing, contradiction, :anchor(stated))
   }
 
+  _unused: ProofOnly<Bool> = proof_only(true)  // See `replace`.
   anchor = Anchor<K, R> { key, value }
   if @value(key) is some(known) {
     proof laws.same_values<R>(known, value)
@@ -267,6 +269,10 @@ pub fn DisjointSets.withdraw(edit self, number: Int) fails WithdrawalError {
     identical(@standing, (old @standing).with_item_at(number, none))
   }
 
+  claim every node, root in (old @forest).roots {
+    if names(old @standing, number, @keys.key_at(node)) { splits_just(@forest, old @forest, root) }
+  }
+
   claim if fails { identical(self, old self) }
   claim if fails error {
     error
@@ -277,6 +283,7 @@ pub fn DisjointSets.withdraw(edit self, number: Int) fails WithdrawalError {
       }
   }
 
+  _unused: ProofOnly<Bool> = proof_only(true)  // See `replace`.
   some(some(fact)) = @standing.get(number) else fail @why_missing(number)
   @withdraw_from(@keys.position(fact.first_key()) else never, [number])
 }
@@ -293,21 +300,59 @@ pub fn DisjointSets.clear(edit self, key: read K) -> ignorable List<Size> {
 
 // Withdraws the statement that has this number, states `fact`, and returns its new number. If no
 // such statement stands, or `fact` contradicts the others that do, it fails and changes nothing.
+//
+// `withdraw`, `relate` and `anchor` each make a proof-only value that nothing reads. Without one,
+// `stet prove` reports a gap of its own where they're called here.
 pub fn DisjointSets.replace(edit self, number: Int, fact: Fact<K, R>) -> ignorable Size
     fails WithdrawalError | Contradiction<K, R> {
-  former = @look_up(number) else fail @why_missing(number)
-  members = @forest.members(@keys.position(former.first_key()) else never)
-  @withdraw(number)
-  @state(fact) catch refusal {
-    @put_back(number, former, members, proof_only(old self))
-    fail refusal
+  spec others = (old @standing).with_item_at(number, none)
+  claim if succeeds {
+    fact_at(old @standing, number) is not none
+      and result == old @standing.size
+      and identical(@standing, others + [some(fact)])
   }
-}
 
-fn DisjointSets.state(edit self, fact: Fact<K, R>) -> Size fails Contradiction<K, R> {
+  claim if (old self).after_two_calls(number, fact) returns by_hand {
+    if succeeds { identical(by_hand, some(self)) } else { by_hand is none }
+  }
+
+  claim if fails {
+    identical(@standing, old @standing) and identical(@keys, old @keys)
+  }
+
+  claim (fails WithdrawalError) == (fact_at(old @standing, number) is none)
+  claim if fails WithdrawalError(error) {
+    identical(self, old self)
+      and error
+        == if 0 <= number < @statement_count {
+          :already_withdrawn(number)
+        } else {
+          :not_given_out(number)
+        }
+  }
+
+  claim if fails :relation_differs(stated, known) and is_lawful<R>() {
+    refutes(others, :relation_differs(stated, known), fact)
+  }
+
+  claim if fails :anchors_disagree(stated, from, to) and is_lawful<R>() {
+    refutes(others, :anchors_disagree(stated, from, to), fact)
+  }
+
+  claim if fails :value_differs(stated, known) and is_lawful<R>() {
+    refutes(others, :value_differs(stated, known), fact)
+  }
+
+  former = @look_up(number) else fail @why_missing(number)
+  node = @keys.position(former.first_key()) else never
+  members = @forest.members(node)
+  @withdraw(number)
   match fact {
     :relation(statement) => @relate(statement.from, statement.to, statement.relation)
     :anchor(anchor) => @anchor(anchor.key, anchor.value)
+  } catch refusal {
+    @put_back(number, former, members, proof_only(old self), proof_only((old @forest).roots[node]))
+    fail refusal
   }
 }
 

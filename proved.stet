@@ -94,6 +94,28 @@ fn leaves_no_trace<R: Relation>(
   knows_no_more(sets, original, from, key) and knows_no_more(original, sets, from, key)
 }
 
+// Returns whether a replacement either takes the old statement's place, or fails and loses nothing.
+fn replaces_all_or_nothing<R: Relation>(
+  take sets: DisjointSets<Int, R>,
+  number: Int,
+  fact: Fact<Int, R>,
+  from: Int,
+  to: Int,
+) -> Bool {
+  claim if is_lawful<R>() { result }
+
+  original = sets
+  new_number = sets.replace(number, fact) catch _ {
+    return knows_no_more(sets, original, from, to) and knows_no_more(original, sets, from, to)
+  }
+
+  if sets.look_up(number) is not none or sets.look_up(new_number) is none { return false }
+  match fact {
+    :relation(stated) => sets.relation(stated.from, stated.to) == stated.relation
+    :anchor(stated) => sets.value(stated.key) == stated.value
+  }
+}
+
 // Returns whether the other sets have the same relation and value, wherever the first have any.
 // They do if each statement that stands in the first stands in them, whatever either one once held.
 fn knows_no_more<R: Relation>(
@@ -122,6 +144,7 @@ pub fn offsets_keep_their_word(
   key: Int,
   value: Integer,
   number: Int,
+  fact: Fact<Int, Offset>,
 ) -> Bool {
   claim result
   claim terminates
@@ -131,6 +154,7 @@ pub fn offsets_keep_their_word(
   keeps_its_word(sets, from, to, relation, key, value)
     and keeps_the_rest(sets, from, to, relation, key, number)
     and leaves_no_trace(sets, from, to, relation, key)
+    and replaces_all_or_nothing(sets, number, fact, from, to)
 }
 
 pub fn parities_keep_their_word(
@@ -141,6 +165,7 @@ pub fn parities_keep_their_word(
   key: Int,
   value: Bool,
   number: Int,
+  fact: Fact<Int, Parity>,
 ) -> Bool {
   claim result
   claim terminates
@@ -151,6 +176,7 @@ pub fn parities_keep_their_word(
   keeps_its_word(sets, from, to, relation, key, value)
     and keeps_the_rest(sets, from, to, relation, key, number)
     and leaves_no_trace(sets, from, to, relation, key)
+    and replaces_all_or_nothing(sets, number, fact, from, to)
 }
 
 pub fn permutations_keep_their_word(
@@ -161,6 +187,7 @@ pub fn permutations_keep_their_word(
   key: Int,
   value: Int,
   number: Int,
+  fact: Fact<Int, Permutation>,
 ) -> Bool {
   claim result
   claim terminates
@@ -170,4 +197,5 @@ pub fn permutations_keep_their_word(
   keeps_its_word(sets, from, to, relation, key, value)
     and keeps_the_rest(sets, from, to, relation, key, number)
     and leaves_no_trace(sets, from, to, relation, key)
+    and replaces_all_or_nothing(sets, number, fact, from, to)
 }

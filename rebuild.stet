@@ -11,6 +11,7 @@ fn DisjointSets.withdraw_from(edit self, node: Size, numbers: [Size]) {
   proved require node < @keys.size
   proved require every number in numbers { names(@standing, number, @keys.key_at(node)) }
   claim is_without(@standing, old @standing, numbers)
+  claim splits_just(@forest, old @forest, (old @forest).roots[node])
 
   spec (before, whole, facts) = (self, @forest, @standing)
   root = @forest.root(node)
@@ -39,22 +40,64 @@ fn DisjointSets.put_back(
   take fact: Fact<K, R>,
   members: [Size],
   before: ProofOnly<DisjointSets<K, R>>,
+  root: ProofOnly<Size>,
 ) {
-  start = @keys.position(fact.first_key()) else never
-  end = @keys.position(fact.last_key()) else never
-  spec (whole, root) = (before.forest, before.forest.roots[start])
-  @mentions.put_back(number, start, end)
-  @standing[number] = fact
-
-  // Later statements may have taken over from it, so joining the parts again isn't enough.
-  for member in members {
-    _ = @forest.dissolve(member)
-    @anchors.swap_remove(member)
+  proved require identical(@keys, before.keys) and is_without(@standing, before.standing, [number])
+  proved require identical(fact_at(before.standing, number), some(fact))
+  proved require splits_just(@forest, before.forest, root)
+  proved require every node: Size { members.has(node) == (before.forest.roots.get(node) == root) }
+  proved require every node in 0..@keys.size {
+    if names(before.standing, number, @keys.key_at(node)) { members.has(node) }
   }
 
+  claim identical(@standing, before.standing)
+
+  start = @keys.position(fact.first_key()) else never
+  end = @keys.position(fact.last_key()) else never
+  spec (split, whole) = (self, before.forest)
+  @mentions.put_back(number, start, end)
+  proof @mentions.catches_up_with(
+    split.mentions, @keys, @standing, before.standing, number, start, end,
+  )
+  @standing[number] = fact
+  prove identical(@standing, before.standing)
+
   numbers = @mentions.of_any(members)
-  restore_links(edit @forest, @keys, @standing, numbers, proof_only(whole), proof_only(root))
+  proof finds_whole_tree(@keys, whole, @standing, @mentions, root, members, numbers)
+
+  // Later statements may have taken over from it, so joining the parts again isn't enough.
+  @forest.dissolve_parts(members, proof_only(whole), root)
+  restore_links(edit @forest, @keys, @standing, numbers, proof_only(whole), root)
+
+  drop_anchors(edit @anchors, members)
+  proof split.outer_anchors_stand(before, @forest, @anchors, number, numbers, root)
   restore_anchors(edit @anchors, @keys, @forest, @standing, numbers)
+  proof before.anchors_still_agree(@forest, @standing, @anchors, [])
+}
+
+fn drop_anchors<K: Owned, R: Relation>(
+  edit anchors: Map<Size, NumberedAnchor<K, R>>,
+  nodes: [Size],
+) {
+  claim every node: Size {
+    if nodes.has(node) {
+      not anchors.has(node)
+    } else {
+      identical(anchors.get(node), (old anchors).get(node))
+    }
+  }
+
+  for done, dropped in nodes {
+    invariant every node: Size {
+      if nodes[..done].has(node) {
+        not anchors.has(node)
+      } else {
+        identical(anchors.get(node), (old anchors).get(node))
+      }
+    }
+
+    _ = anchors.swap_remove(dropped)
+  }
 }
 
 fn strike_out<K: Owned, R: Relation>(edit facts: List<Fact<K, R>?>, numbers: [Size]) {

@@ -367,3 +367,18 @@ internal proof fn DisjointSets.shares_derivation(
     proves_value(other.standing, derivation, key)
   }
 }
+
+// The sets that withdrawing and then stating would leave, or none if either would fail. This is
+// only for the claim on `replace`, whose proof has to see it `inline`.
+inline fn DisjointSets.after_two_calls(self, number: Int, fact: Fact<K, R>) -> DisjointSets<K, R>? {
+  var sets = self
+  sets.withdraw(number) catch _ { return none }
+  _ = match fact {
+    :relation(stated) => sets.relate(stated.from, stated.to, stated.relation)
+    :anchor(stated) => sets.anchor(stated.key, stated.value)
+  } catch _ {
+    return none
+  }
+
+  sets
+}

@@ -55,6 +55,22 @@ pub proof fn Forest.shares_values(
   )
 }
 
+pub proof fn Forest.roots_stay_inside(self, whole: Forest<R>) {
+  require @is_part_of(whole)
+  claim every node, root in @roots { whole.connects(node, root) }
+}
+
+// A part of a part is a part of the whole.
+proof fn Forest.is_part_through(self, part: Forest<R>, whole: Forest<R>) {
+  require @is_part_of(part) and part.is_part_of(whole)
+  claim @is_part_of(whole)
+
+  prove every node, root in @roots { whole.implies(node, root, @to_roots[node]) } by {
+    prove part.implies(node, root, @to_roots[node])
+    part.shares_relation(whole, node, root, @to_roots[node])
+  }
+}
+
 // A part is still one after a join by a relation that the whole implies.
 pub proof fn Forest.stays_part(
   self,

@@ -59,6 +59,15 @@ spec fn lacks_just<K: Key + Owned, R: Relation>(
   }
 }
 
+// Whether the forest is the whole, except that the tree of `root` may have come apart.
+spec fn splits_just<R: Relation>(forest: Forest<R>, whole: Forest<R>, root: Size) -> Bool {
+  opaque
+
+  forest.roots.size == whole.roots.size
+    and forest.is_part_of(whole)
+    and every node, former in whole.roots { former == root or forest.roots[node] == former }
+}
+
 proof fn part_reflects<K: Key + Owned, R: Relation>(
   keys: Set<K>,
   forest: Forest<R>,
@@ -147,6 +156,42 @@ proof fn DisjointSets.other_anchors_stand(
     if former == root { not anchors.has(forest.roots[node]) }
   } by {
     forest.shares_relation(@forest, node, forest.roots[node], forest.to_roots[node])
+  }
+}
+
+// So does putting a statement back into the tree of `root`, to make the sets `before` again.
+proof fn DisjointSets.outer_anchors_stand(
+  self,
+  before: DisjointSets<K, R>,
+  forest: Forest<R>,
+  anchors: Map<Size, NumberedAnchor<K, R>>,
+  number: Size,
+  numbers: [Size],
+  root: Size,
+) {
+  require identical(@keys, before.keys) and is_without(@standing, before.standing, [number])
+  require tree_of(@keys, before.forest, before.standing, number) == root
+  require lists_tree(@keys, before.forest, before.standing, root, numbers)
+  require splits_just(@forest, before.forest, root) and splits_just(forest, before.forest, root)
+  require every node: Size {
+    if before.forest.roots.get(node) == root {
+      not anchors.has(node)
+    } else {
+      identical(anchors.get(node), @anchors.get(node))
+    }
+  }
+
+  claim are_standing(@keys, forest, before.standing, anchors)
+  claim lacks_just(@keys, forest, before.standing, anchors, numbers)
+
+  @forest.roots_stay_inside(before.forest)
+  forest.roots_stay_inside(before.forest)
+  prove every node, kept in anchors {
+    identical(@anchors.get(node), some(kept)) and before.forest.roots.get(node) != root
+  }
+
+  prove every _, kept in anchors {
+    identical(fact_at(before.standing, kept.number), fact_at(@standing, kept.number))
   }
 }
 
