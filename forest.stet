@@ -112,7 +112,6 @@ pub fn Forest.members(self, node: Size) -> List<Size> {
     every i in 0..j { result[i] < result[j] }
   }
 
-  proof @rings.goes_on(@next, @roots, node, node)
   var members: List<Size> = [node], at = @next[node]
   while at != node {
     spec passed = if at == node {

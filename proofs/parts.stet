@@ -66,7 +66,6 @@ proof fn Forest.is_part_through(self, part: Forest<R>, whole: Forest<R>) {
   claim @is_part_of(whole)
 
   prove every node, root in @roots { whole.implies(node, root, @to_roots[node]) } by {
-    prove part.implies(node, root, @to_roots[node])
     part.shares_relation(whole, node, root, @to_roots[node])
   }
 }
