@@ -1,6 +1,6 @@
 #!/bin/sh
 # Releases a program that adds the package, and claims for itself what README.md promises. Run it
-# from the package's folder after changing a claim. It takes over a minute with an empty cache.
+# from the package's folder after changing a claim. It takes some minutes with an empty cache.
 set -eu
 
 package=$PWD

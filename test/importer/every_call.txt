@@ -1,7 +1,7 @@
 // This is Stet, for importer.sh. It only compiles in a program that has added the package.
 
 import big { Integer }
-import local/offsets { DisjointSets, Offset, Parity, Permutation }
+import local/offsets { Anchor, DisjointSets, Offset, Parity, Permutation, Statement }
 import local/offsets/relation { Relation }
 import ./toggle { Toggle }
 
@@ -30,6 +30,13 @@ fn make_every_call<R: Relation>(relation: R, value: R.Value) {
     and trial.numbers_naming("a") == [0]
   if not is_withdrawn { panic("the anchor has left a trace") }
   if trial.clear("b") != [0] or trial.groups().size != 0 { panic("the key wasn't cleared") }
+
+  var mended = copy sets
+  {
+    mended.replace(1, :anchor(Anchor { key: "c", value }))
+    mended.replace(0, :relation(Statement { from: "c", to: "b", relation }))
+  } catch _ { panic("a replacement failed") }
+  if mended.explain_value("b")?.numbers() != [2, 3] { panic("a replacement isn't cited") }
 
   _ = sets.anchor("b", value) catch _ { return }
   panic("a contradiction was accepted")
