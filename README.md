@@ -1,11 +1,11 @@
 # offsets
-A union-find that records how its keys relate: by differences, parities, permutations, or any reversible transformation of your own. It answers how two connected keys relate, gives values to a whole group from one anchor, and refuses a contradiction with the accepted statements that rule it out. If one of those is the wrong one, you can withdraw it.
+A union-find that records how its keys relate: by differences, parities, permutations, or any reversible transformation of your own. It answers how two connected keys relate, gives values to a whole group from one anchor, and refuses a contradiction with the accepted statements that rule it out. If one of those is the wrong one, you can withdraw or replace it.
 
 Add it to a program with `stet add DIR local/offsets`, where DIR is this folder.
 
 ```stet
 import big { Integer }
-import local/offsets { DisjointSets, Offset }
+import local/offsets { DisjointSets, Offset, Statement }
 
 fn main() {
   var clocks = DisjointSets<Text, Offset>()
@@ -23,6 +23,11 @@ fn main() {
   clocks.withdraw(1)
   clocks.relate("porch", "hall", Offset(4))
   if clocks.explain("kitchen", "porch") is some(chain) { Console.print("{chain}") }
+
+  // The hall clock is measured again, so #0 is replaced.
+  measured = Statement { from: "kitchen", to: "hall", relation: Offset(6) }
+  number = clocks.replace(0, :relation(measured))
+  if clocks.value("kitchen") is some(seconds) { Console.print("#{number} makes it {seconds}") }
 }
 ```
 ```text
@@ -36,6 +41,7 @@ withdrawing that kitchen to porch is +2
 kitchen to porch is +1, because
   #0: kitchen to hall is +5
   #3: porch to hall is +4, so hall to porch is -4
+#4 makes it 94
 ```
 
 demo/main.stet is a longer program, with a relation of its own.
@@ -51,6 +57,7 @@ demo/main.stet is a longer program, with a relation of its own.
 | `explain_value(key)` | That value as a `Derivation`: an anchor, and a chain from it. |
 | `group(key)`, `groups()` | The keys that are connected to one, and all such groups. |
 | `withdraw(number)` | Takes back a relation or an anchor. |
+| `replace(number, fact)` | Withdraws a statement and states another, and returns the new one's number. |
 | `clear(key)` | Withdraws every standing statement that names the key, and returns their numbers, lowest first. |
 | `look_up(number)` | The statement as it was made, or none if it doesn't stand. It's a `Fact`, which is `:relation(statement)` or `:anchor(anchor)`. |
 | `numbers_naming(key)` | The numbers of the standing statements that name the key, lowest first. |
@@ -72,10 +79,17 @@ An accepted statement *stands* until it's withdrawn. The sets always answer, exp
 
 A withdrawal that fails changes nothing. Its `WithdrawalError` is `:not_given_out(number)` or `:already_withdrawn(number)`, and can be printed.
 
+### Replacing
+`replace` leaves the sets just as `withdraw` and then `relate` or `anchor` would. The new statement is a `Fact` from `look_up`, or one that you write: `:relation(Statement { from, to, relation })` or `:anchor(Anchor { key, value })`. It may be of either kind and name any keys. It takes the next number, even if it says what the old one said.
+
+A replacement that fails changes nothing, so **the old statement still stands if the new one is refused.** It fails with a `WithdrawalError` if no statement stands under the number, or else with a `Contradiction` if the new statement contradicts the other standing ones. Either can be printed. To tell them apart, name your type, as in `type Refusal = Contradiction<Text, Offset>`, and match `Refusal(refusal)` and `WithdrawalError(error)`.
+
 ### Costs
 With n keys, a statement or an answer takes O(log n) compositions, and evidence takes O(log n) more for each of its steps. Every refusal builds its evidence, so to try many statements that may be false, compare with `relation` and `value` first. With a million keys and `Offset`, a statement or an answer takes a microsecond or two.
 
 `withdraw` and `clear` rebuild one group, once, so they take about as long as stating its standing statements afresh: O(m log m) for m of them. Other groups add nothing to that, and nor do statements that were withdrawn earlier. It's about 2 microseconds for a group of ten keys, and 40 ms to clear a hub that leaves 200,000 statements standing. `look_up` copies one statement, and `numbers_naming` copies one list, with no search.
+
+`replace` takes a little longer than withdrawing and then stating. If it's refused, it rebuilds the old statement's group a second time, so it takes about twice as long. No other group is rebuilt or copied.
 
 Memory grows with every accepted statement, since each is kept with a copy of its keys. A withdrawn one leaves an empty slot. A key that drops out keeps its slot too, which `groups` has to step over.
 
@@ -113,9 +127,11 @@ These hold after any run of calls, for `Offset`, `Parity` and `Permutation`. The
 - Two keys have a relation exactly when a chain of standing statements connects them, and every such chain gives that same relation. The one from `explain` is such a chain, and quotes its statements as they were made.
 - A key has a value exactly when such a chain leads to it from a standing anchor, and all of those give that same value. `explain_value` returns one, from the earliest anchor in the key's group.
 - A chain from `explain` or `explain_value` visits no key twice.
-- A statement is refused only with evidence, from standing statements, that it's false. A refusal changes nothing.
+- A statement is refused only with evidence, from standing statements, that it's false. A refusal by `relate` or `anchor` changes nothing.
 - `withdraw` takes away just that statement, and `clear` just those that name the key. So no evidence cites a withdrawn statement, and nothing is known or refused because of one.
 - `withdraw` fails exactly when no statement stands under the number. It then gives that number and the right reason, and changes nothing. No number changes or is reused.
+- `replace` succeeds exactly when withdrawing and then stating both would, and then leaves the very same sets and returns the next number.
+- `replace` fails for a bad number just as `withdraw` does. Its refusal has evidence from the other standing statements alone. After either, the same statements stand under the same numbers, so every relation and value is as it was.
 - `look_up` gives exactly what stands under a number. `numbers_naming` and `clear` list exactly the standing statements that name the key, lowest first, each once.
 - `group` lists exactly the keys that are connected to the given one, each once. `groups` lists each such group once, for just the keys that standing statements name.
 - No key is more than log2(n) links from its group's root. The times above rest on that.
@@ -129,14 +145,15 @@ With the package's three relations, more is proved:
 - Nothing proves or checks that your own relation keeps the laws, or that its functions return. If it breaks a law, answers may be wrong.
 - The proofs say nothing of the answers if your relation or its value has its own `equals`, or holds a Map or a Set, whose `==` ignores order. One with its own `equals` is tested.
 - `stet add` still reports calls of `panic`, unproved guards and loops that may not end, since it counts those without reading the claims. The guards stay in your build as run-time checks. A `must` line here would shorten that report, but made importers' releases fail.
-- To rely on a claim, put one on your own function, and cite `Offset.is_lawful()` or its like, as slow/promises.txt does. With a relation of your own, that proof may need steps. It's also the only way to prove that `relate`, `anchor`, `withdraw` and `clear` end without a panic on your relation.
-- A program that says `must not panic` can't call `relate`. Say `must only panic explicitly`, and put `claim never panics except [offsets.count_statement]` on your function.
+- To rely on a claim, put one on your own function, and cite `Offset.is_lawful()` or its like, as slow/promises.txt does. With a relation of your own, that proof may need steps. It's also the only way to prove that `relate`, `anchor`, `withdraw`, `replace` and `clear` end without a panic on your relation.
+- A program that says `must not panic` can't call `relate` or `replace`. Say `must only panic explicitly`, and put `claim never panics except [offsets.count_statement]` on your function.
 
 ### What's only tested
 Most of these are compared with a plain list of statements, on all three relations:
 - that no chain cites a statement that follows from earlier standing ones, which settles the chain that's given after a withdrawal, and that a refusal's chains visit no key twice and need each of their statements;
+- that a refused replacement leaves the same chains, and the same order of groups and keys;
 - the order of groups and of their keys, `numbers`, and how evidence, statements and failures are printed;
 - that `Offset(5)` has the amount 5, and that `Parity.opposite` flips a value;
 - that `broken_law` catches each broken law, on either side;
-- that a million keys work, joined in three orders, and that withdrawing and clearing work on large sets. The times above were measured by hand, and no check bounds a whole call's time or memory;
+- that a million keys work, joined in three orders, and that withdrawing, replacing and clearing work on large sets. The times above were measured by hand, and no check bounds a whole call's time or memory;
 - that a program can add the package and release, and that the examples above work as shown. `sh slow/promises.sh`, which the gate doesn't run, has such a program claim every call for itself.
