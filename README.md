@@ -122,7 +122,7 @@ test "toggles keep the laws" (a: Toggle, b: Toggle, c: Toggle, value: u8) {
 ```
 
 ## What's proved
-These hold after any run of calls, for `Offset`, `Parity` and `Permutation`. They also hold for any relation of your own whose functions always return and keep the laws, whether or not its order matters, so long as `==` tells apart any two of its relations or values that differ at all. meaning.stet defines what it takes for evidence to be right.
+These hold after any run of calls, for `Offset`, `Parity` and `Permutation`. They also hold for a relation of your own that keeps the laws, whether or not its order matters, within the limits under "Where the proofs stop". meaning.stet defines what it takes for evidence to be right.
 - A standing relation or anchor is true in every answer. So two anchored groups never join against their anchors.
 - Two keys have a relation exactly when a chain of standing statements connects them, and every such chain gives that same relation. The one from `explain` is such a chain, and quotes its statements as they were made.
 - A key has a value exactly when such a chain leads to it from a standing anchor, and all of those give that same value. `explain_value` returns one, from the earliest anchor in the key's group.
@@ -130,8 +130,8 @@ These hold after any run of calls, for `Offset`, `Parity` and `Permutation`. The
 - A statement is refused only with evidence, from standing statements, that it's false. A refusal by `relate` or `anchor` changes nothing.
 - `withdraw` takes away just that statement, and `clear` just those that name the key. So no evidence cites a withdrawn statement, and nothing is known or refused because of one.
 - `withdraw` fails exactly when no statement stands under the number. It then gives that number and the right reason, and changes nothing. No number changes or is reused.
-- `replace` succeeds exactly when withdrawing and then stating both would, and then leaves the very same sets and returns the next number.
-- `replace` fails for a bad number just as `withdraw` does. Its refusal has evidence from the other standing statements alone. After either, the same statements stand under the same numbers, so every relation and value is as it was.
+- `replace` succeeds exactly when withdrawing and then stating would both succeed. It leaves the same sets as those two calls, and returns the next number.
+- `replace` fails for a bad number just as `withdraw` does. If it refuses the new statement, its evidence never cites the old one. After either failure, the same statements stand under the same numbers, so every relation and value is as it was.
 - `look_up` gives exactly what stands under a number. `numbers_naming` and `clear` list exactly the standing statements that name the key, lowest first, each once.
 - `group` lists exactly the keys that are connected to the given one, each once. `groups` lists each such group once, for just the keys that standing statements name.
 - No key is more than log2(n) links from its group's root. The times above rest on that.
@@ -143,10 +143,11 @@ With the package's three relations, more is proved:
 ### Where the proofs stop
 - A call can still run out of memory, and the count of statements overflows after 2^56 of them.
 - Nothing proves or checks that your own relation keeps the laws, or that its functions return. If it breaks a law, answers may be wrong.
-- The proofs say nothing of the answers if your relation or its value has its own `equals`, or holds a Map or a Set, whose `==` ignores order. One with its own `equals` is tested.
-- `stet add` still reports calls of `panic`, unproved guards and loops that may not end, since it counts those without reading the claims. The guards stay in your build as run-time checks. A `must` line here would shorten that report, but made importers' releases fail.
-- To rely on a claim, put one on your own function, and cite `Offset.is_lawful()` or its like, as slow/promises.txt does. With a relation of your own, that proof may need steps. It's also the only way to prove that `relate`, `anchor`, `withdraw`, `replace` and `clear` end without a panic on your relation.
-- A program that says `must not panic` can't call `relate` or `replace`. Say `must only panic explicitly`, and put `claim never panics except [offsets.count_statement]` on your function.
+- The proofs of the answers need your relation's functions to return for *every* input, not just those that you use. So they don't cover one that could overflow, as adding Ints can, or outgrow memory, as ratios of big numbers can. `Offset` has a proof of its own.
+- They also need `==` to notice every difference. So they don't cover a relation or a value that has its own `equals`, or holds a Map or a Set, whose `==` ignores order. One with its own `equals` is tested.
+- `stet add` still reports calls of `panic`, unproved guards and loops that may not end, since it counts those without reading the claims. The guards stay in your build as run-time checks.
+- To use these rules in a proof of your own, put a claim on your function, and cite `is_lawful()` of `Offset`, `Parity` or `Permutation`, as slow/promises.txt does. With a relation of your own, that proof may need steps. It's also the only way to prove that `relate`, `anchor`, `withdraw`, `replace` and `clear` end without a panic on your relation.
+- A program that says `must not panic` can't call `relate`, `withdraw`, `replace` or `clear`, and needs a claim of its own to call `anchor`. Say `must only panic explicitly`, and put `claim never panics except [offsets.count_statement]` on your function.
 
 ### What's only tested
 Most of these are compared with a plain list of statements, on all three relations:
