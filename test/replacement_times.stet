@@ -1,9 +1,14 @@
 // Times replacements against withdrawing and then stating, which they may take a few times as long
 // as, even if they're refused.
 
-import offsets { Contradiction, DisjointSets, Fact, Permutation, Statement }
+import big { Integer }
+import offsets { Anchor, Contradiction, DisjointSets, Fact, Offset, Permutation, Statement }
+import random { Rng }
 
 const few = 5
+
+// A call of a few microseconds can't be timed more closely than this.
+const jitter = 20us
 
 type Refusal = Contradiction<Int, Permutation>
 
@@ -49,6 +54,71 @@ fn refuse_in_a_hub() {
   if refusing > two_calls * few { panic("refusing took too long") }
 }
 
+// One in `rarity` of the amounts, values and keys that are drawn has this many bytes.
+type Draw { rng: Rng, rarity: Size, bytes: Size }
+
+fn Draw.size(edit self) -> Size {
+  if @rng.below(@rarity) == 0 { @bytes } else { 0 }
+}
+
+fn Draw.amount(edit self) -> Integer { Integer.from_int(1 + @rng.below(9)).shl(8 * @size()) }
+
+fn Draw.fact(edit self, keys: [Text]) -> Fact<Text, Offset> {
+  (from, to) = (keys[@rng.below(keys.size)], keys[@rng.below(keys.size)])
+  if @rng.below(4) == 0 { return :anchor(Anchor { key: from, value: @amount() }) }
+  :relation(Statement { from, to, relation: Offset { amount: @amount() } })
+}
+
+fn state(edit sets: DisjointSets<Text, Offset>, fact: Fact<Text, Offset>) {
+  _ = match fact {
+    :relation(stated) => sets.relate(stated.from, stated.to, stated.relation)
+    :anchor(stated) => sets.anchor(stated.key, stated.value)
+  } catch _ {}
+}
+
+// Replaces each statement of some random sets, of either kind, by one that may be refused. Returns
+// how many of them took too long.
+fn count_slow_replacements(seed: Int) -> Int {
+  key_count = [2, 4, 8, 40][seed % 4]
+  var draw = Draw { rng: random.new(seed), rarity: key_count, bytes: 4_000_000 / key_count }
+  keys = List.filled_by(key_count, index => "{index}" + " ".repeat(draw.size()))
+  var sets = DisjointSets<Text, Offset>()
+  for _ in 0..2 * key_count { state(edit sets, draw.fact(keys)) }
+
+  var slow_count = 0
+  for number in 0..sets.statement_count {
+    fact = draw.fact(keys)
+    if not is_quick(sets, number, fact) {
+      Console.print("with the seed {seed}, replacing #{number} took too long")
+      slow_count += 1
+    }
+  }
+
+  slow_count
+}
+
+// A busy machine can slow any one try, so it's only too slow if every try is.
+fn is_quick(sets: DisjointSets<Text, Offset>, number: Int, fact: Fact<Text, Offset>) -> Bool {
+  var two_calls = List<Duration>(), replacing = List<Duration>()
+  for round in 1..=20 {
+    var trial = copy sets
+    two_calls.push(time_of(() => {
+      trial.withdraw(number) catch error { panic("{error}") }
+      state(edit trial, fact)
+    }))
+
+    trial = copy sets
+    replacing.push(time_of(() => {
+      _ = trial.replace(number, fact) catch _ {}
+    }))
+
+    limit = (two_calls.min() else never) * few + jitter
+    if round >= 2 and replacing.any(time => time <= limit) { return true }
+  }
+
+  false
+}
+
 fn time_of(work: fn()) -> Duration {
   start = Clock.monotonic()
   work()
@@ -60,4 +130,10 @@ fn shortest(tries: Size, measure: fn() -> Duration) -> Duration {
   List.filled_by(tries, _ => measure()).min() else panic("nothing was tried")
 }
 
-fn main() { refuse_in_a_hub() }
+fn main() {
+  var slow_count = 0
+  for seed in 0..80 { slow_count += count_slow_replacements(seed) }
+  if slow_count > 0 { panic("{slow_count} replacements took too long") }
+
+  refuse_in_a_hub()
+}
