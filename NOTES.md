@@ -1,7 +1,7 @@
 # Notes
 
 ## Open questions
-- What should `replace` do when the new statement contradicts the *other* standing ones? The ticket doesn't say. Withdrawing and then stating would lose the old statement, but rule 4 says that a refused statement changes nothing. So the call is refused, and the old statement still stands under its number.
+None.
 
 ## Rules that must always hold
 An accepted statement *stands* until it's withdrawn.
@@ -9,7 +9,7 @@ An accepted statement *stands* until it's withdrawn.
 1. A standing statement is true in every answer.
 2. Every answer follows from the standing statements. Its chain has only those, leads from the one key to the other, and adds up to the answer, even when the order of composition matters.
 3. A statement is refused only if it contradicts standing ones, and the refusal shows which.
-4. A refused statement changes nothing, and nor does a withdrawal or a replacement that fails.
+4. A refused statement changes nothing, and nor does a withdrawal or a replacement that fails. So after a refused replacement, the old statement keeps its number and its place.
 5. A key has a value exactly when its group has a standing anchor, and that value agrees with every standing anchor. So two anchored groups join only if their anchors agree.
 6. Every call ends without a panic, unless my relation's own functions don't, or memory or the count of statements runs out.
 7. No key is more than log2(n) links from its group's root.
@@ -18,7 +18,7 @@ An accepted statement *stands* until it's withdrawn.
 10. A withdrawn statement leaves no trace. The sets answer, explain, accept and refuse as if they'd been given only the standing statements, in their order and under their numbers.
 11. A number never changes and is never reused.
 12. Withdrawing or clearing takes about as long as stating that group's standing statements once, whatever else the sets hold or once held. Looking up and listing search nothing.
-13. After a replacement, every answer is what withdrawing the old statement and then stating the new one would give. Replacing takes at most a few times as long as those two, even if it's refused, whatever else the sets hold.
+13. After a replacement, every answer is what withdrawing the old statement and then stating the new one would give. Replacing takes at most a few times as long as those two, even if it's refused, whatever else the sets hold and however their relations, values and keys differ in size.
 
 ## Other rules
 - A key that no standing statement names is in a group of its own, and `groups()` leaves it out.

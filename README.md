@@ -89,7 +89,7 @@ With n keys, a statement or an answer takes O(log n) compositions, and evidence 
 
 `withdraw` and `clear` rebuild one group, once, so they take about as long as stating its standing statements afresh: O(m log m) for m of them. Other groups add nothing to that, and nor do statements that were withdrawn earlier. It's about 2 microseconds for a group of ten keys, and 40 ms to clear a hub that leaves 200,000 statements standing. `look_up` copies one statement, and `numbers_naming` copies one list, with no search.
 
-`replace` takes a little longer than withdrawing and then stating. If it's refused, it rebuilds the old statement's group a second time, so it takes about twice as long. No other group is rebuilt or copied.
+`replace` takes a little longer than withdrawing and then stating, whether it's accepted or refused, and however the relations differ in size. It keeps the old statement's group aside until it knows which, and a refusal just moves that back. No other group is rebuilt or copied.
 
 Memory grows with every accepted statement, since each is kept with a copy of its keys. A withdrawn one leaves an empty slot. A key that drops out keeps its slot too, which `groups` has to step over.
 
@@ -131,7 +131,7 @@ These hold after any run of calls, for `Offset`, `Parity` and `Permutation`. The
 - `withdraw` takes away just that statement, and `clear` just those that name the key. So no evidence cites a withdrawn statement, and nothing is known or refused because of one.
 - `withdraw` fails exactly when no statement stands under the number. It then gives that number and the right reason, and changes nothing. No number changes or is reused.
 - `replace` succeeds exactly when withdrawing and then stating would both succeed. It leaves the same sets as those two calls, and returns the next number.
-- `replace` fails for a bad number just as `withdraw` does. If it refuses the new statement, its evidence never cites the old one. After either failure, the same statements stand under the same numbers, so every relation and value is as it was.
+- `replace` fails for a bad number just as `withdraw` does. If it refuses the new statement, its evidence never cites the old one. After either failure, the sets hold exactly what they did before.
 - `look_up` gives exactly what stands under a number. `numbers_naming` and `clear` list exactly the standing statements that name the key, lowest first, each once.
 - `group` lists exactly the keys that are connected to the given one, each once. `groups` lists each such group once, for just the keys that standing statements name.
 - No key is more than log2(n) links from its group's root. The times above rest on that.
@@ -152,9 +152,9 @@ With the package's three relations, more is proved:
 ### What's only tested
 Most of these are compared with a plain list of statements, on all three relations:
 - that no chain cites a statement that follows from earlier standing ones, which settles the chain that's given after a withdrawal, and that a refusal's chains visit no key twice and need each of their statements;
-- that a refused replacement leaves the same chains, and the same order of groups and keys;
 - the order of groups and of their keys, `numbers`, and how evidence, statements and failures are printed;
 - that `Offset(5)` has the amount 5, and that `Parity.opposite` flips a value;
 - that `broken_law` catches each broken law, on either side;
-- that a million keys work, joined in three orders, and that withdrawing, replacing and clearing work on large sets. The times above were measured by hand, and no check bounds a whole call's time or memory;
+- that a million keys work, joined in three orders, and that withdrawing, replacing and clearing work on large sets. The times above were measured by hand, and no check bounds memory;
+- that `replace` takes at most five times as long as withdrawing and then stating, on random sets in which a few relations, values and keys are far larger than the rest;
 - that a program can add the package and release, and that the examples above work as shown. `sh slow/promises.sh`, which the gate doesn't run, has such a program claim every call for itself.

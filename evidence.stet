@@ -21,13 +21,6 @@ internal fn Fact.first_key(self) -> read K {
   }
 }
 
-internal fn Fact.last_key(self) -> read K {
-  match self {
-    :relation(statement) => statement.to
-    :anchor(anchor) => anchor.key
-  }
-}
-
 // An accepted statement, as it was made, with the number that it was given. A reversed step walks
 // it from `to` back to `from`.
 pub data Step<K: Owned, R: Relation> { number: Size, statement: Statement<K, R>, is_reversed: Bool }

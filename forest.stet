@@ -58,6 +58,11 @@ pub type Forest<R: Relation> {
   claim @rings.describes(@next, @roots)
   claim @history.is_consistent(@roots, @newest) and @history.explains(@nodes, @roots)
 
+// What a tree's members held before it was dissolved, in the order of `members`.
+pub type Tree<R: Relation> { pub readonly members: List<Size>, places: List<Place<R>> }
+
+type Place<R: Relation> { node: Node<R>, next: Size }
+
 pub fn Forest.new() -> Forest<R> {
   claim result.roots.size == 0
 
@@ -221,6 +226,10 @@ internal fn Forest.join(
   claim @keeps_relations_of(old self)
   claim @keeps_values_of(old self)
   claim (old self).is_part_of(self)
+  claim every node, root in old @roots {
+    root == (old @roots)[from] or root == (old @roots)[to] or @matches_at(old self, node)
+  }
+
   claim every node in 0..@roots.size {
     identical(@cause(node), (old self).cause(node))
       or (@cause(node) is some(step)
@@ -291,11 +300,16 @@ internal fn Forest.join(
   parent
 }
 
-// Takes a node's tree apart, so that each of its members is in a tree of its own, and returns them.
-pub fn Forest.dissolve(edit self, node: Size) -> List<Size> {
+// Takes a node's tree apart, so that each of its members is in a tree of its own. The result has
+// what `put_back` needs if `is_kept`, and otherwise just the members.
+pub fn Forest.dissolve(edit self, node: Size, is_kept: Bool = false) -> Tree<R> {
   require node < @nodes.size
   spec root = (old @roots)[node]
-  claim every other: Size { result.has(other) == ((old @roots).get(other) == root) }
+  claim every other: Size {
+    result.members.has(other) == ((old @roots).get(other) == root)
+  }
+
+  claim if is_kept { result.is_from(old self) }
   claim @roots.size == old @roots.size and @is_part_of(old self)
   claim every other, former in old @roots {
     if former == root {
@@ -303,13 +317,18 @@ pub fn Forest.dissolve(edit self, node: Size) -> List<Size> {
     } else {
       @roots[other] == former
         and @newest[other] == (old @newest)[other]
-        and identical(@cause(other), (old self).cause(other))
+        and @matches_at(old self, other)
     }
   }
+
+  // `is_kept` makes no other difference.
+  claim @is_dissolved(old self, root) and result.members == (old self).members(node)
 
   prove @next.size == @nodes.size
   proof @dissolving_leaves_a_part(root)
   members = @members(node)
+  var places = List<Place<R>>()
+  if is_kept { places.reserve(members.size) }
   for done, member in members {
     invariant @nodes.size == old @nodes.size and @next.size == @nodes.size
     invariant every other in 0..@nodes.size {
@@ -320,10 +339,20 @@ pub fn Forest.dissolve(edit self, node: Size) -> List<Size> {
       }
     }
 
-    @nodes[member] = Node { link: none, size: 1 }
-    @next[member] = member
+    invariant places.size == if is_kept { done } else { 0 }
+    invariant every i, place in places { (old self).has_at(members[i], place) }
+
+    prove not members[..done].has(member)
+    place = Place {
+      node: replace(edit @nodes[member], Node { link: none, size: 1 }),
+      next: replace(edit @next[member], member),
+    }
+
+    if is_kept { places.push(place) }
   }
 
+  prove identical(@nodes, reset(old @nodes, @roots, root, Node<R> { link: none, size: 1 }))
+  prove identical(@next, unlinked(old @next, @roots, root))
   proof @rings.keeps_up_with_dissolve(old @next, @next, @roots, root)
   proof @history.keeps_up_with_dissolve(old @nodes, @nodes, @roots, @newest, root)
   @rings = proof_only(@rings.dissolved(@roots, root))
@@ -331,45 +360,39 @@ pub fn Forest.dissolve(edit self, node: Size) -> List<Size> {
   @to_roots = proof_only(reset(@to_roots, @roots, root, Ideal<R>.identity()))
   @roots = proof_only(separated(@roots, root))
 
-  members
+  Tree { members, places }
 }
 
-// Dissolves each tree that these members are now in. They were the tree of `root` in `whole`.
-// Without `inline`, `stet prove` reports a gap of its own here.
-internal inline fn Forest.dissolve_parts(
+// Moves the tree of `root` back to where it was in `whole`, however its members have been joined to
+// each other since.
+internal fn Forest.put_back(
   edit self,
-  members: [Size],
+  take tree: Tree<R>,
   whole: ProofOnly<Forest<R>>,
   root: ProofOnly<Size>,
 ) {
-  proved require @is_part_of(whole) and whole.roots.size == @roots.size
-  proved require every node: Size { members.has(node) == (whole.roots.get(node) == root) }
-  claim @roots.size == old @roots.size and @is_part_of(whole)
-  claim every node, former in whole.roots {
-    if former == root {
-      @newest[node] == -1 and @cause(node) is none
-    } else {
-      @roots[node] == (old @roots)[node]
-        and @newest[node] == (old @newest)[node]
-        and identical(@cause(node), (old self).cause(node))
-    }
-  }
+  proved require tree.is_from(whole) and @matches_outside(whole, root)
+  proved require every node: Size { tree.members.has(node) == (whole.roots.get(node) == root) }
+  claim identical(self, whole)
+  claim never allocates  // So no relation is copied or composed.
 
-  for done, member in members {
-    invariant @roots.size == old @roots.size and @is_part_of(whole)
-    invariant every node in members[..done] { @newest[node] == -1 and @cause(node) is none }
+  Tree { members, places } = take tree
+  for done, place in take places {
+    invariant @nodes.size == whole.nodes.size and @next.size == whole.next.size
     invariant every node, former in whole.roots {
-      former == root
-        or (@roots[node] == (old @roots)[node]
-          and @newest[node] == (old @newest)[node]
-          and identical(@cause(node), (old self).cause(node)))
+      if former != root or members[..done].has(node) { @matches_at(whole, node) }
     }
 
-    spec part = self
-    proof @roots_stay_inside(whole)
-    _ = @dissolve(member)
-    proof @is_part_through(part, whole)
+    @next[members[done]] = place.next
+    @nodes[members[done]] = take place.node
   }
+
+  prove identical(@nodes, whole.nodes) and identical(@next, whole.next)
+  @newest = proof_only(whole.newest)
+  @roots = proof_only(whole.roots)
+  @to_roots = proof_only(whole.to_roots)
+  @rings = proof_only(whole.rings)
+  @history = proof_only(whole.history)
 }
 
 // Takes a statement again after its tree in `whole` was dissolved. It only makes a link if its
@@ -404,7 +427,9 @@ internal inline fn Forest.rejoin(
     if whole.connects(node, stated.from) {
       @newest[node] <= number
     } else {
-      @roots[node] == (old @roots)[node] and @newest[node] == (old @newest)[node]
+      @roots[node] == (old @roots)[node]
+        and @newest[node] == (old @newest)[node]
+        and @matches_at(old self, node)
     }
   }
 
@@ -593,6 +618,28 @@ pub proof fn Forest.still_agrees(
 ) {
   require @keeps_values_of(before)
   claim if before.agrees(a, a_value, b, b_value) { @agrees(a, a_value, b, b_value) }
+}
+
+spec fn Forest.has_at(self, node: Int, place: Place<R>) -> Bool {
+  identical(@nodes.get(node), some(place.node)) and @next.get(node) == place.next
+}
+
+// Whether the tree has what its members hold in this forest.
+pub spec fn Tree.is_from(self, forest: Forest<R>) -> Bool {
+  opaque
+
+  @places.size == @members.size and every i, place in @places { forest.has_at(@members[i], place) }
+}
+
+// Whether a node holds just what it does in the other forest.
+pub spec fn Forest.matches_at(self, other: Forest<R>, node: Int) -> Bool {
+  identical(@nodes.get(node), other.nodes.get(node)) and @next.get(node) == other.next.get(node)
+}
+
+// Whether every node does, except those in the other's tree of `root`.
+pub spec fn Forest.matches_outside(self, other: Forest<R>, root: Size) -> Bool {
+  @roots.size == other.roots.size
+    and every node, former in other.roots { former == root or @matches_at(other, node) }
 }
 
 spec fn Forest.view(self) -> View<R> { View { roots: @roots, to_roots: @to_roots } }

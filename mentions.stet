@@ -1,7 +1,7 @@
 // Finds the standing statements that name a key, without a search.
 
 import ./evidence { Fact }
-import ./meaning { fact_at, is_without, names }
+import ./meaning { fact_at, names }
 import ./relation { Relation }
 
 pub type Mentions {
@@ -14,6 +14,9 @@ pub type Mentions {
 }
   claim @first_places.size == @by_node.size
   claim every numbers in @by_node { is_increasing(numbers) }
+
+// What's noted of one node.
+pub type Entry { node: Size, numbers: List<Size>, first_place: Int }
 
 pub fn Mentions.new() -> Mentions { Mentions { by_node: [], first_places: [] } }
 
@@ -39,23 +42,55 @@ internal fn Mentions.add(edit self, number: Size, start: Size, end: Size) {
   @by_node[end].push(number)
 }
 
-// Notes a statement again after it was forgotten, in its place among the others.
-internal fn Mentions.put_back(edit self, number: Size, start: Size, end: Size) {
-  proved require start < @by_node.size and end < @by_node.size
-  proved require not @by_node[start].has(number) and not @by_node[end].has(number)
-  claim @has_regained(old self, number, start, end)
+// Copies the entries that have this number, which are all among these nodes'. Finding them by the
+// statement's keys would take as long as hashing those.
+internal fn Mentions.entries_with(self, number: Size, nodes: [Size]) -> List<Entry> {
+  proved require every node in nodes { node < @by_node.size }
+  proved require every node, numbers in @by_node {
+    if numbers.has(number) { nodes.has(node) }
+  }
 
-  @insert(number, start, 2 * number)
-  if end != start { @insert(number, end, 2 * number + 1) }
+  claim @are_entries_with(number, result)
+
+  var entries = List<Entry>()
+  for done, node in nodes {
+    invariant every entry in entries { @has_entry(entry) }
+    invariant every earlier in nodes[..done] {
+      if @by_node[earlier].has(number) {
+        any entry in entries { entry.node == earlier }
+      }
+    }
+
+    if not @by_node[node].has(number) { continue }
+    entries.push(Entry { node, numbers: @by_node[node], first_place: @first_places[node] })
+  }
+
+  entries
 }
 
-fn Mentions.insert(edit self, number: Size, node: Size, place: Int) {
-  proved require node < @by_node.size and not @by_node[node].has(number)
-  claim @has_regained(old self, number, node, node)
+// Undoes forgetting one statement, given the entries that had its number `before`.
+internal fn Mentions.put_back(
+  edit self,
+  entries: [Entry],
+  before: ProofOnly<Mentions>,
+  number: ProofOnly<Size>,
+) {
+  proved require before.are_entries_with(number, entries) and @matches_apart_from(before, number)
+  claim identical(self, before)
 
-  at = @by_node[node].partition_point(other => other < number)
-  @by_node[node].insert(at, number)
-  if at == 0 { @first_places[node] = place }
+  for done, entry in entries {
+    invariant @by_node.size == before.by_node.size and @first_places.size == @by_node.size
+    invariant every earlier in entries[..done] { @matches_at(before, earlier.node) }
+    invariant every node, numbers in before.by_node {
+      numbers.has(number) or @matches_at(before, node)
+    }
+
+    @by_node[entry.node] = entry.numbers
+    @first_places[entry.node] = entry.first_place
+  }
+
+  prove every node in 0..@by_node.size { @matches_at(before, node) }
+  prove identical(@by_node, before.by_node) and identical(@first_places, before.first_places)
 }
 
 // Drops the statements that no longer stand from these nodes' lists.
@@ -76,8 +111,19 @@ internal fn Mentions.forget_withdrawn<K: Key + Owned, R: Relation>(
   }
 
   claim @by_node.size == keys.size and @describes(keys, facts)
+  claim every node, numbers in old @by_node {
+    if every number in numbers { fact_at(facts, number) is not none } {
+      @matches_at(old self, node)
+    }
+  }
 
   for done, node in nodes {
+    invariant every other, numbers in old @by_node {
+      if every number in numbers { fact_at(facts, number) is not none } {
+        @matches_at(old self, other)
+      }
+    }
+
     invariant @by_node.size == keys.size and @first_places.size == keys.size
     invariant every numbers in @by_node { is_increasing(numbers) }
     invariant every other, numbers in @by_node {
@@ -85,6 +131,7 @@ internal fn Mentions.forget_withdrawn<K: Key + Owned, R: Relation>(
         or (not nodes[..done].has(other) and lists(numbers, before, keys.key_at(other)))
     }
 
+    if @by_node[node].all(number => facts[number] is not none) { continue }
     @by_node[node].retain(number => facts[number] is not none)
     prove lists(@by_node[node], facts, keys.key_at(node)) and is_increasing(@by_node[node])
     first = @by_node[node].first() else continue
@@ -196,40 +243,33 @@ pub proof fn Mentions.keeps_up_with<K: Key + Owned, R: Relation>(
   claim @by_node.size == keys.size and @describes(keys, facts + [some(fact)])
 }
 
-// Whether the number is now somewhere in the lists of these two nodes, and nothing else is new.
-pub spec fn Mentions.has_regained(
-  self,
-  before: Mentions,
-  number: Size,
-  start: Size,
-  end: Size,
-) -> Bool {
+spec fn Mentions.has_entry(self, entry: Entry) -> Bool {
+  identical(@by_node.get(entry.node), some(entry.numbers))
+    and @first_places.get(entry.node) == entry.first_place
+}
+
+// Whether these are entries here, and include each one that has the number.
+pub spec fn Mentions.are_entries_with(self, number: Size, entries: [Entry]) -> Bool {
   opaque
 
-  @by_node.size == before.by_node.size and every node, numbers in before.by_node {
-    every other: Size {
-      @by_node[node].has(other)
-        == (numbers.has(other) or (other == number and (node == start or node == end)))
+  (every entry in entries { @has_entry(entry) }) and every node, numbers in @by_node {
+    if numbers.has(number) {
+      any entry in entries { entry.node == node }
     }
   }
 }
 
-pub proof fn Mentions.catches_up_with<K: Key + Owned, R: Relation>(
-  self,
-  before: Mentions,
-  keys: Set<K>,
-  others: [Fact<K, R>?],
-  facts: [Fact<K, R>?],
-  number: Size,
-  start: Size,
-  end: Size,
-) {
-  require before.describes(keys, others) and is_without(others, facts, [number])
-  require @has_regained(before, number, start, end)
-  require fact_at(facts, number) is some(fact)
-    and keys.position(fact.first_key()) == start
-    and keys.position(fact.last_key()) == end
-  claim @by_node.size == keys.size and @describes(keys, facts)
+pub spec fn Mentions.matches_at(self, other: Mentions, node: Int) -> Bool {
+  identical(@by_node.get(node), other.by_node.get(node))
+    and @first_places.get(node) == other.first_places.get(node)
+}
+
+// Whether both have the same entries, except for those that have the number in the other.
+pub spec fn Mentions.matches_apart_from(self, other: Mentions, number: Size) -> Bool {
+  opaque
+
+  @by_node.size == other.by_node.size
+    and every node, numbers in other.by_node { numbers.has(number) or @matches_at(other, node) }
 }
 
 pub proof fn Mentions.are_given_out<K: Key + Owned, R: Relation>(

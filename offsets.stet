@@ -6,13 +6,13 @@ pub module
 part rebuild, proofs/offsets, proofs/rebuild
 
 import ./evidence { ideal_of, leads, visits_once }
-import ./forest { Forest }
+import ./forest { Forest, Tree }
 import ./ideal { Ideal, ideal, ideal_value, takes }
 import ./laws { adds_up }
 import ./meaning {
   composed, fact_at, is_named, is_without, names, stands, proves_relation, proves_value, refutes,
 }
-import ./mentions { Mentions, is_increasing }
+import ./mentions { Entry, Mentions, is_increasing }
 import ./relation { Relation, is_lawful }
 import ./relations/offset
 import ./relations/parity
@@ -269,10 +269,6 @@ pub fn DisjointSets.withdraw(edit self, number: Int) fails WithdrawalError {
     identical(@standing, (old @standing).with_item_at(number, none))
   }
 
-  claim every node, root in (old @forest).roots {
-    if names(old @standing, number, @keys.key_at(node)) { splits_just(@forest, old @forest, root) }
-  }
-
   claim if fails { identical(self, old self) }
   claim if fails error {
     error
@@ -316,9 +312,7 @@ pub fn DisjointSets.replace(edit self, number: Int, fact: Fact<K, R>) -> ignorab
     if succeeds { identical(by_hand, some(self)) } else { by_hand is none }
   }
 
-  claim if fails {
-    identical(@standing, old @standing) and identical(@keys, old @keys)
-  }
+  claim if fails { @is_just_as(old self) }
 
   claim (fails WithdrawalError) == (fact_at(old @standing, number) is none)
   claim if fails WithdrawalError(error) {
@@ -343,15 +337,13 @@ pub fn DisjointSets.replace(edit self, number: Int, fact: Fact<K, R>) -> ignorab
     refutes(others, :value_differs(stated, known), fact)
   }
 
-  former = @look_up(number) else fail @why_missing(number)
-  node = @keys.position(former.first_key()) else never
-  members = @forest.members(node)
-  @withdraw(number)
+  some(some(former)) = @standing.get(number) else fail @why_missing(number)
+  withdrawn = @set_aside(@keys.position(former.first_key()) else never, number)
   match fact {
     :relation(statement) => @relate(statement.from, statement.to, statement.relation)
     :anchor(anchor) => @anchor(anchor.key, anchor.value)
   } catch refusal {
-    @put_back(number, former, members, proof_only(old self), proof_only((old @forest).roots[node]))
+    @put_back(withdrawn, proof_only(old self))
     fail refusal
   }
 }

@@ -1,5 +1,4 @@
-// Puts a group together again from its standing statements, once some have been withdrawn, or one
-// has been put back.
+// Puts a group together again from its standing statements, once some have been withdrawn.
 //
 // They're taken in their first order, so the same ones are cited as if the others had never been
 // made. They agreed before, so they aren't checked again.
@@ -7,72 +6,172 @@
 part of offsets
 
 // Withdraws statements that all name the key of this node.
-fn DisjointSets.withdraw_from(edit self, node: Size, numbers: [Size]) {
+inline fn DisjointSets.withdraw_from(edit self, node: Size, numbers: [Size]) {
   proved require node < @keys.size
   proved require every number in numbers { names(@standing, number, @keys.key_at(node)) }
   claim is_without(@standing, old @standing, numbers)
-  claim splits_just(@forest, old @forest, (old @forest).roots[node])
 
-  spec (before, whole, facts) = (self, @forest, @standing)
   root = @forest.root(node)
-  prove every number in numbers { tree_of(@keys, whole, facts, number) == root }
+  prove every number in numbers { tree_of(@keys, @forest, @standing, number) == root }
   strike_out(edit @standing, numbers)
-  prove reflects_all(@keys, whole, @standing)
-
-  members = @forest.dissolve(node)
-  @mentions.forget_withdrawn(members, @keys, @standing, proof_only(facts))
-  remaining = @mentions.of_any(members)
-  proof finds_whole_tree(@keys, whole, @standing, @mentions, root, members, remaining)
-
-  proof before.other_links_stand(@standing, numbers, root)
-  restore_links(edit @forest, @keys, @standing, remaining, proof_only(whole), proof_only(root))
-
   @anchors.swap_remove(root)
-  proof before.other_anchors_stand(@forest, @standing, @anchors, numbers, remaining, root)
-  restore_anchors(edit @anchors, @keys, @forest, @standing, remaining)
-  proof before.anchors_still_agree(@forest, @standing, @anchors, numbers)
+  members = @forest.dissolve(node).members
+  rebuild(
+    edit @forest,
+    edit @anchors,
+    edit @mentions,
+    @keys,
+    @standing,
+    members,
+    proof_only(old self),
+    proof_only(root),
+    proof_only(numbers),
+  )
 }
 
-// Undoes the withdrawal of one statement from the sets `before`, where its group had these members.
+// What one withdrawal took out of the sets. The relations, keys and values in it were moved and not
+// copied, since any of them may be far larger than all that the withdrawal works with.
+type Withdrawn<K: Owned, R: Relation> {
+  number: Size,
+  fact: Fact<K, R>,
+  root: Size,
+  tree: Tree<R>,
+  anchor: NumberedAnchor<K, R>?,
+  entries: List<Entry>,
+}
+
+// Withdraws a statement that names the key of this node, in a way that `put_back` can undo.
+inline fn DisjointSets.set_aside(edit self, node: Size, number: Size) -> Withdrawn<K, R> {
+  proved require node < @keys.size and names(@standing, number, @keys.key_at(node))
+  claim identical(@standing, (old @standing).with_item_at(number, none))
+  claim result.tells_apart(self, old self)
+  claim if (old self).after_withdrawing(node, number) returns sets { identical(sets, self) }
+
+  root = @forest.root(node)
+  prove tree_of(@keys, @forest, @standing, number) == root
+  fact = @standing[number].take() else never
+  anchor = @anchors.swap_remove(root)
+  tree = @forest.dissolve(node, is_kept: true)
+  entries = @mentions.entries_with(number, tree.members)
+  rebuild(
+    edit @forest,
+    edit @anchors,
+    edit @mentions,
+    @keys,
+    @standing,
+    tree.members,
+    proof_only(old self),
+    proof_only(root),
+    proof_only([number]),
+  )
+  prove every other in 0..@keys.size {
+    (old @mentions).by_node[other].has(number) or @mentions.matches_at(old @mentions, other)
+  } by {
+    prove every named in (old @mentions).by_node[other] {
+      names(old @standing, named, @keys.key_at(other))
+    }
+  }
+
+  prove @mentions.matches_apart_from(old @mentions, number)
+  Withdrawn { number, fact, root, tree, anchor, entries }
+}
+
+// Makes the sets `before` again.
 fn DisjointSets.put_back(
   edit self,
-  number: Size,
-  take fact: Fact<K, R>,
+  take withdrawn: Withdrawn<K, R>,
+  before: ProofOnly<DisjointSets<K, R>>,
+) {
+  proved require withdrawn.tells_apart(self, before)
+  claim @is_just_as(before)
+
+  Withdrawn { number, fact, root, tree, anchor, entries } = take withdrawn
+  @standing[number] = fact
+  prove identical(@standing, before.standing)
+  drop_anchors(edit @anchors, tree.members)
+  if take anchor is some(kept) { @anchors[root] = kept }
+  prove every node: Size { identical(@anchors.get(node), before.anchors.get(node)) }
+  prove are_standing(before.keys, before.forest, before.standing, @anchors)
+  @mentions.put_back(entries, proof_only(before.mentions), proof_only(number))
+  @forest.put_back(tree, proof_only(before.forest), proof_only(root))
+}
+
+// Puts the group of `root` in the sets `before` together again, once its tree has been dissolved,
+// its anchor dropped, and some of its statements struck out.
+fn rebuild<K: Key + Owned + Copy, R: Relation>(
+  edit forest: Forest<R>,
+  edit anchors: Map<Size, NumberedAnchor<K, R>>,
+  edit mentions: Mentions,
+  keys: Set<K>,
+  facts: [Fact<K, R>?],
   members: [Size],
   before: ProofOnly<DisjointSets<K, R>>,
   root: ProofOnly<Size>,
+  withdrawn: ProofOnly<List<Size>>,
 ) {
-  proved require identical(@keys, before.keys) and is_without(@standing, before.standing, [number])
-  proved require identical(fact_at(before.standing, number), some(fact))
-  proved require splits_just(@forest, before.forest, root)
-  proved require every node: Size { members.has(node) == (before.forest.roots.get(node) == root) }
-  proved require every node in 0..@keys.size {
-    if names(before.standing, number, @keys.key_at(node)) { members.has(node) }
+  spec whole = before.forest
+  proved require identical(keys, before.keys) and identical(mentions, before.mentions)
+  proved require is_without(facts, before.standing, withdrawn)
+  proved require every number in withdrawn { tree_of(keys, whole, before.standing, number) == root }
+  proved require every node: Size { members.has(node) == (whole.roots.get(node) == root) }
+  proved require forest.roots.size == keys.size and forest.is_part_of(whole)
+  proved require every node, former in whole.roots {
+    if former == root {
+      forest.newest[node] == -1 and forest.cause(node) is none
+    } else {
+      forest.roots[node] == former
+        and forest.newest[node] == whole.newest[node]
+        and forest.matches_at(whole, node)
+    }
   }
 
-  claim identical(@standing, before.standing)
+  proved require not anchors.has(root)
+  proved require every node: Size {
+    node == root or identical(anchors.get(node), before.anchors.get(node))
+  }
 
-  start = @keys.position(fact.first_key()) else never
-  end = @keys.position(fact.last_key()) else never
-  spec (split, whole) = (self, before.forest)
-  @mentions.put_back(number, start, end)
-  proof @mentions.catches_up_with(
-    split.mentions, @keys, @standing, before.standing, number, start, end,
-  )
-  @standing[number] = fact
-  prove identical(@standing, before.standing)
+  // These are the claims of DisjointSets.
+  claim forest.roots.size == keys.size
+    and mentions.by_node.size == keys.size
+    and mentions.describes(keys, facts)
+  claim every number in forest.newest { number < facts.size }
+  claim reflects_all(keys, forest, facts) and cites_only(keys, forest, facts)
+  claim every fact in facts {
+    if fact is some(:anchor(anchor)) { gives(keys, forest, anchors, anchor.key, anchor.value) }
+  }
 
-  numbers = @mentions.of_any(members)
-  proof finds_whole_tree(@keys, whole, @standing, @mentions, root, members, numbers)
+  claim are_standing(keys, forest, facts, anchors) and are_earliest(keys, forest, facts, anchors)
 
-  // Later statements may have taken over from it, so joining the parts again isn't enough.
-  @forest.dissolve_parts(members, proof_only(whole), root)
-  restore_links(edit @forest, @keys, @standing, numbers, proof_only(whole), root)
+  // The rest is left alone.
+  claim every node, former in whole.roots {
+    former == root or (forest.roots[node] == former and forest.matches_at(whole, node))
+  }
 
-  drop_anchors(edit @anchors, members)
-  proof split.outer_anchors_stand(before, @forest, @anchors, number, numbers, root)
-  restore_anchors(edit @anchors, @keys, @forest, @standing, numbers)
-  proof before.anchors_still_agree(@forest, @standing, @anchors, [])
+  claim every node: Size {
+    members.has(node) or identical(anchors.get(node), (old anchors).get(node))
+  }
+
+  claim every node, numbers in before.mentions.by_node {
+    if every number in numbers { fact_at(facts, number) is not none } {
+      mentions.matches_at(before.mentions, node)
+    }
+  }
+
+  prove reflects_all(keys, whole, facts)
+  mentions.forget_withdrawn(members, keys, facts, proof_only(before.standing))
+  remaining = mentions.of_any(members)
+  proof finds_whole_tree(keys, whole, facts, mentions, root, members, remaining)
+
+  proof before.other_links_stand(facts, withdrawn, root)
+  restore_links(edit forest, keys, facts, remaining, proof_only(whole), root)
+
+  proof before.other_anchors_stand(forest, facts, anchors, withdrawn, remaining, root)
+  restore_anchors(edit anchors, keys, forest, facts, remaining)
+  proof before.anchors_still_agree(forest, facts, anchors, withdrawn)
+  proof forest.roots_stay_inside(whole)
+  prove every node, kept in anchors {
+    if remaining.has(kept.number) { members.has(node) }
+  }
 }
 
 fn drop_anchors<K: Owned, R: Relation>(
@@ -128,14 +227,18 @@ inline fn restore_links<K: Key + Owned, R: Relation>(
     if former == root {
       forest.newest[node] == -1
     } else {
-      forest.roots[node] == former and forest.newest[node] < facts.size
+      forest.roots[node] == former
+        and forest.newest[node] < facts.size
+        and forest.matches_at(whole, node)
     }
   }
 
   claim forest.roots.size == keys.size and forest.is_part_of(whole)
   claim reflects_all(keys, forest, facts) and cites_only(keys, forest, facts)
   claim every number in forest.newest { number < facts.size }
-  claim every node, former in whole.roots { former == root or forest.roots[node] == former }
+  claim every node, former in whole.roots {
+    former == root or (forest.roots[node] == former and forest.matches_at(whole, node))
+  }
 
   for done, number in numbers {
     invariant forest.roots.size == keys.size and forest.is_part_of(whole)
@@ -145,7 +248,7 @@ inline fn restore_links<K: Key + Owned, R: Relation>(
       if former == root {
         done == numbers.size or forest.newest[node] < numbers[done]
       } else {
-        forest.roots[node] == former
+        forest.roots[node] == former and forest.matches_at(whole, node)
       }
     }
 
@@ -183,8 +286,11 @@ fn restore_anchors<K: Key + Owned + Copy, R: Relation>(
   proved require are_standing(keys, forest, facts, anchors)
   proved require lacks_just(keys, forest, facts, anchors, numbers)
   claim are_standing(keys, forest, facts, anchors) and are_earliest(keys, forest, facts, anchors)
+  claim every root, kept in old anchors { identical(anchors.get(root), some(kept)) }
+  claim every root, kept in anchors { (old anchors).has(root) or numbers.has(kept.number) }
 
   for done, number in numbers {
+    invariant every root, kept in anchors { (old anchors).has(root) or numbers.has(kept.number) }
     invariant are_standing(keys, forest, facts, anchors)
     invariant every root, kept in old anchors { identical(anchors.get(root), some(kept)) }
     invariant every root, kept in anchors {

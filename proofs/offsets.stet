@@ -382,3 +382,12 @@ inline fn DisjointSets.after_two_calls(self, number: Int, fact: Fact<K, R>) -> D
 
   sets
 }
+
+// This is only for the claim on `set_aside`, in the same way.
+inline fn DisjointSets.after_withdrawing(self, node: Size, number: Size) -> DisjointSets<K, R> {
+  proved require node < @keys.size and names(@standing, number, @keys.key_at(node))
+
+  var sets = self
+  sets.withdraw_from(node, [number])
+  sets
+}

@@ -60,16 +60,6 @@ pub proof fn Forest.roots_stay_inside(self, whole: Forest<R>) {
   claim every node, root in @roots { whole.connects(node, root) }
 }
 
-// A part of a part is a part of the whole.
-proof fn Forest.is_part_through(self, part: Forest<R>, whole: Forest<R>) {
-  require @is_part_of(part) and part.is_part_of(whole)
-  claim @is_part_of(whole)
-
-  prove every node, root in @roots { whole.implies(node, root, @to_roots[node]) } by {
-    part.shares_relation(whole, node, root, @to_roots[node])
-  }
-}
-
 // A part is still one after a join by a relation that the whole implies.
 pub proof fn Forest.stays_part(
   self,
@@ -157,6 +147,29 @@ proof fn Forest.dissolving_leaves_a_part(self, root: Size) {
     laws.to_identity(@to_roots[node])
     laws.by_identity(@to_roots[node])
   }
+}
+
+// Whether this is just the forest that dissolving the whole's tree of `root` leaves.
+pub spec fn Forest.is_dissolved(self, whole: Forest<R>, root: Size) -> Bool {
+  identical(@nodes, reset(whole.nodes, whole.roots, root, Node<R> { link: none, size: 1 }))
+    and identical(@next, unlinked(whole.next, whole.roots, root))
+    and identical(@newest, reset(whole.newest, whole.roots, root, -1))
+    and identical(@roots, separated(whole.roots, root))
+    and identical(@to_roots, reset(whole.to_roots, whole.roots, root, Ideal<R>.identity()))
+    and identical(@rings, whole.rings.dissolved(whole.roots, root))
+    and identical(@history, whole.history)
+}
+
+// Each node's next, once the tree of `root` is dissolved.
+spec fn unlinked(next: [Size], roots: [Size], root: Size) -> [Int] {
+  opaque
+
+  claim result.size == next.size
+  claim every node, former in next {
+    result[node] == if roots.get(node) == root { node } else { former }
+  }
+
+  range_list(0, next.size).map(node => if roots.get(node) == root { node } else { next[node] })
 }
 
 // Each node's root, once the tree of `root` is dissolved.

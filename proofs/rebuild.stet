@@ -59,13 +59,37 @@ spec fn lacks_just<K: Key + Owned, R: Relation>(
   }
 }
 
-// Whether the forest is the whole, except that the tree of `root` may have come apart.
-spec fn splits_just<R: Relation>(forest: Forest<R>, whole: Forest<R>, root: Size) -> Bool {
-  opaque
+// Whether `sets` differ from `before` only by this withdrawal, and it has all that they lack.
+spec fn Withdrawn.tells_apart<K: Key + Owned + Copy, R: Relation>(
+  self,
+  sets: DisjointSets<K, R>,
+  before: DisjointSets<K, R>,
+) -> Bool {
+  identical(sets.keys, before.keys)
+    and is_without(sets.standing, before.standing, [@number])
+    and identical(fact_at(before.standing, @number), some(@fact))
+    and before.forest.roots.get(@root) == @root
+    and (every node: Size {
+      @tree.members.has(node) == (before.forest.roots.get(node) == @root)
+    })
+    and @tree.is_from(before.forest)
+    and sets.forest.matches_outside(before.forest, @root)
+    and before.mentions.are_entries_with(@number, @entries)
+    and sets.mentions.matches_apart_from(before.mentions, @number)
+    and identical(@anchor, before.anchors.get(@root))
+    and every node: Size {
+      @tree.members.has(node) or identical(sets.anchors.get(node), before.anchors.get(node))
+    }
+}
 
-  forest.roots.size == whole.roots.size
-    and forest.is_part_of(whole)
-    and every node, former in whole.roots { former == root or forest.roots[node] == former }
+// Whether the sets are identical, but for the order of the entries in `anchors`, which nothing
+// reads.
+spec fn DisjointSets.is_just_as(self, other: DisjointSets<K, R>) -> Bool {
+  identical(@keys, other.keys)
+    and identical(@forest, other.forest)
+    and identical(@standing, other.standing)
+    and identical(@mentions, other.mentions)
+    and every root: Size { identical(@anchors.get(root), other.anchors.get(root)) }
 }
 
 proof fn part_reflects<K: Key + Owned, R: Relation>(
@@ -156,42 +180,6 @@ proof fn DisjointSets.other_anchors_stand(
     if former == root { not anchors.has(forest.roots[node]) }
   } by {
     forest.shares_relation(@forest, node, forest.roots[node], forest.to_roots[node])
-  }
-}
-
-// So does putting a statement back into the tree of `root`, to make the sets `before` again.
-proof fn DisjointSets.outer_anchors_stand(
-  self,
-  before: DisjointSets<K, R>,
-  forest: Forest<R>,
-  anchors: Map<Size, NumberedAnchor<K, R>>,
-  number: Size,
-  numbers: [Size],
-  root: Size,
-) {
-  require identical(@keys, before.keys) and is_without(@standing, before.standing, [number])
-  require tree_of(@keys, before.forest, before.standing, number) == root
-  require lists_tree(@keys, before.forest, before.standing, root, numbers)
-  require splits_just(@forest, before.forest, root) and splits_just(forest, before.forest, root)
-  require every node: Size {
-    if before.forest.roots.get(node) == root {
-      not anchors.has(node)
-    } else {
-      identical(anchors.get(node), @anchors.get(node))
-    }
-  }
-
-  claim are_standing(@keys, forest, before.standing, anchors)
-  claim lacks_just(@keys, forest, before.standing, anchors, numbers)
-
-  @forest.roots_stay_inside(before.forest)
-  forest.roots_stay_inside(before.forest)
-  prove every node, kept in anchors {
-    identical(@anchors.get(node), some(kept)) and before.forest.roots.get(node) != root
-  }
-
-  prove every _, kept in anchors {
-    identical(fact_at(before.standing, kept.number), fact_at(@standing, kept.number))
   }
 }
 
