@@ -284,6 +284,20 @@ pub fn DisjointSets.withdraw(edit self, number: Int) fails WithdrawalError {
   @withdraw_from(@keys.position(fact.first_key()) else never, [number])
 }
 
+// Withdraws the statements that have these numbers, which may be in any order and may repeat, and
+// rebuilds each of their groups just once. If any of them doesn't stand, it fails as `withdraw`
+// would for the first, and changes nothing.
+pub fn DisjointSets.withdraw_all(edit self, numbers: [Int]) fails WithdrawalError {
+  var by_root = Map<Size, List<Size>>()
+  for number in numbers {
+    some(some(fact)) = @standing.get(number) else fail @why_missing(number)
+    root = @forest.root(@keys.position(fact.first_key()) else never)
+    by_root.get_or_insert(root, []).push(number)
+  }
+
+  for root, listed in by_root { @withdraw_from(root, listed) }
+}
+
 // Withdraws every standing statement that names the key, and returns their numbers, lowest first.
 pub fn DisjointSets.clear(edit self, key: read K) -> ignorable List<Size> {
   claim every number: Size { result.has(number) == names(old @standing, number, key) }

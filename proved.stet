@@ -32,6 +32,7 @@ pub fn make_every_call<K: Key + Owned + Copy, R: Relation>(
   _ = (sets.value(from), sets.explain_value(from), sets.group(from), sets.groups())
   _ = (sets.look_up(number), sets.numbers_naming(from))
   sets.withdraw(number) catch _ {}
+  sets.withdraw_all([number]) catch _ {}
   sets.clear(from)
   _ = sets.replace(number, fact) catch _ {}
 }

@@ -5,14 +5,16 @@
 
 part of offsets
 
-// Withdraws statements that all name the key of this node.
+// Withdraws statements that are all about this node's group.
 inline fn DisjointSets.withdraw_from(edit self, node: Size, numbers: [Size]) {
   proved require node < @keys.size
-  proved require every number in numbers { names(@standing, number, @keys.key_at(node)) }
+  proved require every number in numbers {
+    tree_of(@keys, @forest, @standing, number) == @forest.roots[node]
+  }
+
   claim is_without(@standing, old @standing, numbers)
 
   root = @forest.root(node)
-  prove every number in numbers { tree_of(@keys, @forest, @standing, number) == root }
   strike_out(edit @standing, numbers)
   @anchors.swap_remove(root)
   members = @forest.dissolve(node).members
