@@ -190,6 +190,22 @@ fn Trial.withdraw(edit self, number: Int) {
   }
 }
 
+fn Trial.withdraw_all(edit self, numbers: [Int]) {
+  for number in numbers {
+    match @facts.get(number) {
+      none => expect @sets.withdraw_all(numbers) fails :not_given_out(given) and given == number
+      some(:withdrawn) =>
+        expect @sets.withdraw_all(numbers) fails :already_withdrawn(given) and given == number
+      some(_) => continue
+    }
+
+    return
+  }
+
+  @sets.withdraw_all(numbers) catch error { panic("{error}") }
+  for number in numbers { @facts[number] = :withdrawn }
+}
+
 // A replacement that fails leaves the list as it was, which `check_answers` then holds the sets to.
 fn Trial.replace(edit self, number: Int, said: Said<A>) {
   fact = said.real() else panic("that can't be stated")
@@ -249,6 +265,7 @@ type Move =
   | relate(SmallKey, SmallKey, u8)
   | anchor(SmallKey, u8)
   | withdraw(u8)
+  | withdraw_all(List<u8>)
   | clear(SmallKey)
   | replace_by_relation(u8, SmallKey, SmallKey, u8)
   | replace_by_anchor(u8, SmallKey, u8)
@@ -263,6 +280,7 @@ fn try_moves<A: Arithmetic>(moves: [Move]) {
       :relate(from, to, pick) => trial.state(:relates(from, to, A.sample(pick)))
       :anchor(key, pick) => trial.state(:equals(key, A.sample_value(pick)))
       :withdraw(pick) => trial.withdraw(trial.pick_number(pick))
+      :withdraw_all(picks) => trial.withdraw_all(picks.map(pick => trial.pick_number(pick)))
       :clear(key) => trial.clear(key)
       :replace_by_relation(which, from, to, pick) =>
         trial.replace(trial.pick_number(which), :relates(from, to, A.sample(pick)))
@@ -370,6 +388,46 @@ test "the sets agree with the model as groups split and join again" {
   try_withdrawals<Shift>(seed)
   try_withdrawals<Flip>(seed)
   try_withdrawals<Notch>(seed)
+}
+
+// A generated list seldom has only standing numbers. Most of these do, from several groups that
+// have cycles and spare anchors, and they often repeat one.
+fn try_lists<A: Arithmetic>(seed: Int) {
+  var rng = random.new(seed), trial = Trial<A> {}
+  ways = List.filled_by(12, _ => A.sample(rng.below(6)))
+  origin = A.sample_value(rng.below(6))
+  for _ in 0..6 {
+    for _ in 0..10 {
+      // Keys are only related if they're a multiple of three apart.
+      key = rng.below(12)
+      other = (key + 3 * rng.below(4)) % 12
+      trial.state(
+        if rng.below(4) == 0 {
+          :equals(key, ways[key].moved(origin))
+        } else {
+          :relates(key, other, ways[key].undone().followed_by(ways[other]))
+        }
+      )
+    }
+
+    var numbers = List<Int>()
+    for _ in 0..rng.below(20) {
+      number = rng.below(trial.facts.size + 2) - 1
+      stands = trial.facts.get(number) is some(said) and said is not :withdrawn
+      if stands or rng.below(12) == 0 { numbers.push(number) }
+    }
+
+    trial.withdraw_all(numbers)
+    trial.check_answers(12)
+  }
+}
+
+test "the sets agree with the model as lists of statements are withdrawn" {
+  seed = each(0..20)
+  try_lists<Shuffle>(seed)
+  try_lists<Shift>(seed)
+  try_lists<Flip>(seed)
+  try_lists<Notch>(seed)
 }
 
 // The sets start with cycles and spare anchors, all true of a hidden world. So a guess that
