@@ -14,7 +14,7 @@ pub spec fn fact_at<K: Owned, R: Relation>(facts: [Fact<K, R>?], number: Int) ->
 pub spec fn is_without<K: Owned, R: Relation>(
   facts: [Fact<K, R>?],
   before: [Fact<K, R>?],
-  numbers: [Size],
+  numbers: [Int],
 ) -> Bool {
   facts.size == before.size and every number, fact in facts {
     if numbers.has(number) { fact is none } else { identical(fact, before[number]) }

@@ -288,14 +288,59 @@ pub fn DisjointSets.withdraw(edit self, number: Int) fails WithdrawalError {
 // rebuilds each of their groups just once. If any of them doesn't stand, it fails as `withdraw`
 // would for the first, and changes nothing.
 pub fn DisjointSets.withdraw_all(edit self, numbers: [Int]) fails WithdrawalError {
+  spec facts = old @standing
+  claim succeeds == every number in numbers { fact_at(facts, number) is not none }
+  claim if succeeds { is_without(@standing, facts, numbers) }
+  claim if fails { identical(self, old self) }
+  claim if fails error {
+    numbers.first_where(number => fact_at(facts, number) is none) is some(first)
+      and error
+        == if 0 <= first < @statement_count {
+          :already_withdrawn(first)
+        } else {
+          :not_given_out(first)
+        }
+  }
+
+  spec whole = @forest
   var by_root = Map<Size, List<Size>>()
-  for number in numbers {
+  for done, number in numbers {
+    invariant every earlier in numbers[..done] {
+      tree_of(@keys, whole, facts, earlier) is some(root)
+        and by_root.get(root) is some(listed)
+        and listed.has(earlier)
+    }
+
+    invariant every root, listed in by_root {
+      whole.roots.get(root) == root and every earlier in listed {
+        numbers.has(earlier) and tree_of(@keys, whole, facts, earlier) == root
+      }
+    }
+
     some(some(fact)) = @standing.get(number) else fail @why_missing(number)
     root = @forest.root(@keys.position(fact.first_key()) else never)
     by_root.get_or_insert(root, []).push(number)
   }
 
-  for root, listed in by_root { @withdraw_from(root, listed) }
+  // Rebuilding one group leaves the others' roots as they were.
+  for root, listed in by_root {
+    invariant identical(@keys, old @keys) and @standing.size == facts.size
+    invariant every node, former in whole.roots {
+      if _rest.has(former) { @forest.roots[node] == former }
+    }
+
+    invariant every number, fact in @standing {
+      if numbers.has(number)
+          and tree_of(@keys, whole, facts, number) is some(former)
+          and not _rest.has(former) {
+        fact is none
+      } else {
+        identical(fact, facts[number])
+      }
+    }
+
+    @withdraw_from(root, listed)
+  }
 }
 
 // Withdraws every standing statement that names the key, and returns their numbers, lowest first.

@@ -24,6 +24,7 @@ pub fn make_every_call<K: Key + Owned + Copy, R: Relation>(
   relation: R,
   value: R.Value,
   number: Int,
+  numbers: [Int],
   fact: Fact<K, R>,
 ) {
   _ = sets.relate(from, to, relation) catch _ {}
@@ -32,7 +33,7 @@ pub fn make_every_call<K: Key + Owned + Copy, R: Relation>(
   _ = (sets.value(from), sets.explain_value(from), sets.group(from), sets.groups())
   _ = (sets.look_up(number), sets.numbers_naming(from))
   sets.withdraw(number) catch _ {}
-  sets.withdraw_all([number]) catch _ {}
+  sets.withdraw_all(numbers) catch _ {}
   sets.clear(from)
   _ = sets.replace(number, fact) catch _ {}
 }
@@ -95,6 +96,34 @@ fn leaves_no_trace<R: Relation>(
   knows_no_more(sets, original, from, key) and knows_no_more(original, sets, from, key)
 }
 
+// Returns whether withdrawing a list gives the answers that withdrawing each number would, or else
+// fails and loses nothing.
+fn withdraws_as_one_by_one<R: Relation>(
+  take sets: DisjointSets<Int, R>,
+  numbers: [Int],
+  from: Int,
+  to: Int,
+) -> Bool {
+  claim if is_lawful<R>() { result }
+
+  spec original = sets
+  var by_hand = copy sets
+  sets.withdraw_all(numbers) catch _ {
+    return knows_no_more(sets, by_hand, from, to) and knows_no_more(by_hand, sets, from, to)
+  }
+
+  for done, number in numbers {
+    invariant by_hand.lacks(original, numbers[..done])
+
+    // Only a repeat can fail.
+    by_hand.withdraw(number) catch _ {
+      if not numbers[..done].has(number) { return false }
+    }
+  }
+
+  knows_no_more(sets, by_hand, from, to) and knows_no_more(by_hand, sets, from, to)
+}
+
 // Returns whether a replacement either takes the old statement's place, or fails and loses nothing.
 fn replaces_all_or_nothing<R: Relation>(
   take sets: DisjointSets<Int, R>,
@@ -145,6 +174,7 @@ pub fn offsets_keep_their_word(
   key: Int,
   value: Integer,
   number: Int,
+  numbers: [Int],
   fact: Fact<Int, Offset>,
 ) -> Bool {
   claim result
@@ -155,6 +185,7 @@ pub fn offsets_keep_their_word(
   keeps_its_word(sets, from, to, relation, key, value)
     and keeps_the_rest(sets, from, to, relation, key, number)
     and leaves_no_trace(sets, from, to, relation, key)
+    and withdraws_as_one_by_one(sets, numbers, from, to)
     and replaces_all_or_nothing(sets, number, fact, from, to)
 }
 
@@ -166,6 +197,7 @@ pub fn parities_keep_their_word(
   key: Int,
   value: Bool,
   number: Int,
+  numbers: [Int],
   fact: Fact<Int, Parity>,
 ) -> Bool {
   claim result
@@ -177,6 +209,7 @@ pub fn parities_keep_their_word(
   keeps_its_word(sets, from, to, relation, key, value)
     and keeps_the_rest(sets, from, to, relation, key, number)
     and leaves_no_trace(sets, from, to, relation, key)
+    and withdraws_as_one_by_one(sets, numbers, from, to)
     and replaces_all_or_nothing(sets, number, fact, from, to)
 }
 
@@ -188,6 +221,7 @@ pub fn permutations_keep_their_word(
   key: Int,
   value: Int,
   number: Int,
+  numbers: [Int],
   fact: Fact<Int, Permutation>,
 ) -> Bool {
   claim result
@@ -198,5 +232,6 @@ pub fn permutations_keep_their_word(
   keeps_its_word(sets, from, to, relation, key, value)
     and keeps_the_rest(sets, from, to, relation, key, number)
     and leaves_no_trace(sets, from, to, relation, key)
+    and withdraws_as_one_by_one(sets, numbers, from, to)
     and replaces_all_or_nothing(sets, number, fact, from, to)
 }

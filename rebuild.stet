@@ -13,6 +13,9 @@ inline fn DisjointSets.withdraw_from(edit self, node: Size, numbers: [Size]) {
   }
 
   claim is_without(@standing, old @standing, numbers)
+  claim every other, former in (old @forest).roots {
+    former == (old @forest).roots[node] or @forest.roots[other] == former
+  }
 
   root = @forest.root(node)
   strike_out(edit @standing, numbers)

@@ -345,6 +345,11 @@ internal spec fn DisjointSets.stands_in(self, other: DisjointSets<K, R>) -> Bool
   }
 }
 
+// Whether the statements that stand here are those of the other sets, without these.
+internal spec fn DisjointSets.lacks(self, other: DisjointSets<K, R>, numbers: [Int]) -> Bool {
+  is_without(@standing, other.standing, numbers)
+}
+
 internal proof fn DisjointSets.shares_chain(
   self,
   other: DisjointSets<K, R>,
