@@ -57,6 +57,7 @@ demo/main.stet is a longer program, with a relation of its own.
 | `explain_value(key)` | That value as a `Derivation`: an anchor, and a chain from it. |
 | `group(key)`, `groups()` | The keys that are connected to one, and all such groups. |
 | `withdraw(number)` | Takes back a relation or an anchor. |
+| `withdraw_all(numbers)` | Takes back all that are listed, in about the time that stating their groups once takes. |
 | `replace(number, fact)` | Withdraws a statement and states another, and returns the new one's number. |
 | `clear(key)` | Withdraws every standing statement that names the key, and returns their numbers, lowest first. |
 | `look_up(number)` | The statement as it was made, or none if it doesn't stand. It's a `Fact`, which is `:relation(statement)` or `:anchor(anchor)`. |
@@ -79,6 +80,13 @@ An accepted statement *stands* until it's withdrawn. The sets always answer, exp
 
 A withdrawal that fails changes nothing. Its `WithdrawalError` is `:not_given_out(number)` or `:already_withdrawn(number)`, and can be printed.
 
+### Changing many statements
+**Many single calls in one large group are slow,** since each `withdraw`, `clear` or `replace` rebuilds the whole group. Replacing each relation of a line of 8,000 takes about 9 seconds, and twice as many take at least four times as long. `withdraw_all` rebuilds each group just once, so use it instead:
+- **To measure a group again,** pass it the numbers of the old measurements, and then state the new ones. The statements that you keep, such as the anchors, keep their numbers. The old ones are gone even if a new one is refused, so copy the sets first if you may want to go back.
+- **To clear many keys,** write `sets.withdraw_all(keys.flat_map(key => sets.numbers_naming(key)))`.
+
+The list may have relations and anchors of any groups, in any order. A number that's listed twice counts once, and an empty list does nothing. Afterwards, every answer is what withdrawing each of them would give. If any listed number doesn't stand, nothing is withdrawn, and the call fails as `withdraw` would for the first such number in the list.
+
 ### Replacing
 `replace` leaves the sets just as `withdraw` and then `relate` or `anchor` would. The new statement is a `Fact` from `look_up`, or one that you write: `:relation(Statement { from, to, relation })` or `:anchor(Anchor { key, value })`. It may be of either kind and name any keys. It takes the next number, even if it says what the old one said.
 
@@ -88,6 +96,8 @@ A replacement that fails changes nothing, so **the old statement still stands if
 With n keys, a statement or an answer takes O(log n) compositions, and evidence takes O(log n) more for each of its steps. Every refusal builds its evidence, so to try many statements that may be false, compare with `relation` and `value` first. With a million keys and `Offset`, a statement or an answer takes a microsecond or two.
 
 `withdraw` and `clear` rebuild one group, once, so they take about as long as stating its standing statements afresh: O(m log m) for m of them. Other groups add nothing to that, and nor do statements that were withdrawn earlier. It's about 2 microseconds for a group of ten keys, and 40 ms to clear a hub that leaves 200,000 statements standing. `look_up` copies one statement, and `numbers_naming` copies one list, with no search.
+
+`withdraw_all` goes through its list, and then takes about as long as stating the standing statements of the groups that it touches, once. Here too, other groups and earlier withdrawals add nothing. Withdrawing a line of 100,000 relations and stating them again takes about 80 ms.
 
 `replace` takes a little longer than withdrawing and then stating, whether it's accepted or refused, and however the relations differ in size. It keeps the old statement's group aside until it knows which, and a refusal just moves that back. No other group is rebuilt or copied.
 
@@ -130,6 +140,7 @@ These hold after any run of calls, for `Offset`, `Parity` and `Permutation`. The
 - A statement is refused only with evidence, from standing statements, that it's false. A refusal by `relate` or `anchor` changes nothing.
 - `withdraw` takes away just that statement, and `clear` just those that name the key. So no evidence cites a withdrawn statement, and nothing is known or refused because of one.
 - `withdraw` fails exactly when no statement stands under the number. It then gives that number and the right reason, and changes nothing. No number changes or is reused.
+- `withdraw_all` succeeds exactly when every listed number stands, and then takes away just those. So every relation and value is what withdrawing them one by one would give. Otherwise it gives the first that doesn't stand, with the right reason, and changes nothing.
 - `replace` succeeds exactly when withdrawing and then stating would both succeed. It leaves the same sets as those two calls, and returns the next number.
 - `replace` fails for a bad number just as `withdraw` does. If it refuses the new statement, its evidence never cites the old one. After either failure, the sets hold exactly what they did before.
 - `look_up` gives exactly what stands under a number. `numbers_naming` and `clear` list exactly the standing statements that name the key, lowest first, each once.
@@ -146,15 +157,15 @@ With the package's three relations, more is proved:
 - The proofs of the answers need your relation's functions to return for *every* input, not just those that you use. So they don't cover one that could overflow, as adding Ints can, or outgrow memory, as ratios of big numbers can. `Offset` has a proof of its own.
 - They also need `==` to notice every difference. So they don't cover a relation or a value that has its own `equals`, or holds a Map or a Set, whose `==` ignores order. One with its own `equals` is tested.
 - `stet add` still reports calls of `panic`, unproved guards and loops that may not end, since it counts those without reading the claims. The guards stay in your build as run-time checks.
-- To use these rules in a proof of your own, put a claim on your function, and cite `is_lawful()` of `Offset`, `Parity` or `Permutation`, as slow/promises.txt does. With a relation of your own, that proof may need steps. It's also the only way to prove that `relate`, `anchor`, `withdraw`, `replace` and `clear` end without a panic on your relation.
-- A program that says `must not panic` can't call `relate`, `withdraw`, `replace` or `clear`, and needs a claim of its own to call `anchor`. Say `must only panic explicitly`, and put `claim never panics except [offsets.count_statement]` on your function.
+- To use these rules in a proof of your own, put a claim on your function, and cite `is_lawful()` of `Offset`, `Parity` or `Permutation`, as slow/promises.txt does. With a relation of your own, that proof may need steps. It's also the only way to prove that `relate`, `anchor`, `withdraw`, `withdraw_all`, `replace` and `clear` end without a panic on your relation.
+- A program that says `must not panic` can't call `relate`, `withdraw`, `withdraw_all`, `replace` or `clear`, and needs a claim of its own to call `anchor`. Say `must only panic explicitly`, and put `claim never panics except [offsets.count_statement]` on your function.
 
 ### What's only tested
 Most of these are compared with a plain list of statements, on all three relations:
-- that no chain cites a statement that follows from earlier standing ones, which settles the chain that's given after a withdrawal, and that a refusal's chains visit no key twice and need each of their statements;
+- that no chain cites a statement that follows from earlier standing ones, which settles the chain that's given after a withdrawal of one statement or of many, and that a refusal's chains visit no key twice and need each of their statements;
 - the order of groups and of their keys, `numbers`, and how evidence, statements and failures are printed;
 - that `Offset(5)` has the amount 5, and that `Parity.opposite` flips a value;
 - that `broken_law` catches each broken law, on either side;
-- that a million keys work, joined in three orders, and that withdrawing, replacing and clearing work on large sets. The times above were measured by hand, and no check bounds memory;
+- that a million keys work, joined in three orders, and that withdrawing, replacing and clearing work on large sets, as do long lists. The times above were measured by hand, and no check bounds memory;
 - that `replace` takes at most five times as long as withdrawing and then stating, on random sets in which a few relations, values and keys are far larger than the rest;
 - that a program can add the package and release, and that the examples above work as shown. `sh slow/promises.sh`, which the gate doesn't run, has such a program claim every call for itself.

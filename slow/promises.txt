@@ -32,6 +32,7 @@ fn is_remembered<R: Relation>(
   number = sets.relate(from, to, relation) catch _ { return true }
   _ = sets.anchor(to, value) catch _ { return true }
   sets.withdraw(number - 1) catch _ {}
+  sets.withdraw_all([number - 2, number - 3]) catch _ {}
   _ = sets.replace(number + 1, :anchor(Anchor { key: to, value })) catch _ {}
   _ = (sets.groups(), sets.look_up(number), sets.look_up(number + 1), sets.numbers_naming(from))
   sets.is_connected(from, to)

@@ -31,6 +31,10 @@ fn make_every_call<R: Relation>(relation: R, value: R.Value) {
   if not is_withdrawn { panic("the anchor has left a trace") }
   if trial.clear("b") != [0] or trial.groups().size != 0 { panic("the key wasn't cleared") }
 
+  var emptied = copy sets
+  emptied.withdraw_all(sets.numbers_naming("a")) catch error { panic("{error}") }
+  if emptied.groups().size != 0 { panic("a listed statement still stands") }
+
   var mended = copy sets
   {
     mended.replace(1, :anchor(Anchor { key: "c", value }))
