@@ -103,6 +103,30 @@ With n keys, a statement or an answer takes O(log n) compositions, and evidence 
 
 Memory grows with every accepted statement, since each is kept with a copy of its keys. A withdrawn one leaves an empty slot. A key that drops out keeps its slot too, which `groups` has to step over.
 
+### Large relations
+**Memory doesn't follow the size of what you stated if the relations differ in size.** Each key also keeps a composed relation to some other key of its group. So at worst, a group of n keys takes **n times the size of the largest relation between any two of them,** on top of its statements, which may each be kept twice. Whether it does depends on the order and direction of the statements, so plan for the worst. Other groups aren't affected.
+
+| Relation | At worst, each key of a group takes |
+|-|-|
+| `Permutation` | 8 bytes for each position up to the highest that any of the group's statements moves. |
+| `Offset` | The size of the group's largest amount, and log2(n) bits more. |
+| `Parity`, or your own of a fixed size | That fixed size. |
+| Your own that grows as it's composed | The size of a whole chain, composed. |
+
+**So long chains can do the same,** even if every statement is small, with relations such as words or exact ratios. If the sizes add up as they're composed, a line of n keys can take memory in proportion to n².
+
+Time suffers in the same way. Each of a call's O(log n) compositions may be of that largest size, even between keys whose own relation is small, and a rebuild pays that for each statement of the group. `replace` holds the old group while it builds the new one, so it needs the memory of both until it returns.
+
+For example, relate 0 to -1 by the permutation that swaps positions 100,000 and 100,001, which takes 800 KB. Then relate 0 to each of 1 to 2,000 by [1, 0].
+
+| | As above | With the first stated as -1 to 0 |
+|-|-|-|
+| The program's memory | 1.5 GB | 13 MB |
+| Stating all 2,001 | 1 s | 6 ms |
+| Asking how 1 relates to 2 | 0.7 ms | 0.1 microseconds |
+
+In the 1.5 GB group, withdrawing or replacing one of the small statements takes 1 s, and replacing it briefly takes 3 GB.
+
 ## Relations
 | Type | Meaning | Its values |
 |-|-|-|
@@ -166,6 +190,6 @@ Most of these are compared with a plain list of statements, on all three relatio
 - the order of groups and of their keys, `numbers`, and how evidence, statements and failures are printed;
 - that `Offset(5)` has the amount 5, and that `Parity.opposite` flips a value;
 - that `broken_law` catches each broken law, on either side;
-- that a million keys work, joined in three orders, and that withdrawing, replacing and clearing work on large sets, as do long lists. The times above were measured by hand, and no check bounds memory;
+- that a million keys work, joined in three orders, and that withdrawing, replacing and clearing work on large sets, as do long lists. The times and the memory above were measured by hand, and no check bounds a call's memory;
 - that `replace` takes at most five times as long as withdrawing and then stating, on random sets in which a few relations, values and keys are far larger than the rest;
 - that a program can add the package and release, and that the examples above work as shown. `sh slow/promises.sh`, which the gate doesn't run, has such a program claim every call for itself.
