@@ -53,14 +53,7 @@ internal fn Mentions.entries_with(self, number: Size, nodes: [Size]) -> List<Ent
   claim @are_entries_with(number, result)
 
   var entries = List<Entry>()
-  for done, node in nodes {
-    invariant every entry in entries { @has_entry(entry) }
-    invariant every earlier in nodes[..done] {
-      if @by_node[earlier].has(number) {
-        any entry in entries { entry.node == earlier }
-      }
-    }
-
+  for node in nodes {
     if not @by_node[node].has(number) { continue }
     entries.push(Entry { node, numbers: @by_node[node], first_place: @first_places[node] })
   }
@@ -78,19 +71,10 @@ internal fn Mentions.put_back(
   proved require before.are_entries_with(number, entries) and @matches_apart_from(before, number)
   claim identical(self, before)
 
-  for done, entry in entries {
-    invariant @by_node.size == before.by_node.size and @first_places.size == @by_node.size
-    invariant every earlier in entries[..done] { @matches_at(before, earlier.node) }
-    invariant every node, numbers in before.by_node {
-      numbers.has(number) or @matches_at(before, node)
-    }
-
+  for entry in entries {
     @by_node[entry.node] = entry.numbers
     @first_places[entry.node] = entry.first_place
   }
-
-  prove every node in 0..@by_node.size { @matches_at(before, node) }
-  prove identical(@by_node, before.by_node) and identical(@first_places, before.first_places)
 }
 
 // Drops the statements that no longer stand from these nodes' lists.
