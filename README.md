@@ -99,7 +99,7 @@ With n keys, a statement or an answer takes O(log n) compositions, and evidence 
 
 `withdraw_all` goes through its list, and then takes about as long as stating the standing statements of the groups that it touches, once. Here too, other groups and earlier withdrawals add nothing. Withdrawing a line of 100,000 relations and stating them again takes about 80 ms.
 
-`replace` takes a little longer than withdrawing and then stating, whether it's accepted or refused, and however the relations differ in size. It keeps the old statement's group aside until it knows which, and a refusal just moves that back. No other group is rebuilt or copied.
+`replace` usually takes a little longer than withdrawing and then stating, and a few times as long at most, whether it's accepted or refused, and however the relations differ in size. It keeps the old statement's group aside until it knows which, and a refusal just moves that back. No other group is rebuilt or copied.
 
 Memory grows with every accepted statement, since each is kept with a copy of its keys. A withdrawn one leaves an empty slot. A key that drops out keeps its slot too, which `groups` has to step over.
 

@@ -357,7 +357,7 @@ pub fn DisjointSets.clear(edit self, key: read K) -> ignorable List<Size> {
 // such statement stands, or `fact` contradicts the others that do, it fails and changes nothing.
 //
 // `withdraw`, `relate` and `anchor` each make a proof-only value that nothing reads. Without one,
-// `stet prove` reports a gap of its own where they're called here.
+// `stet prove` reports a gap of its own where this function or its claims call them.
 pub fn DisjointSets.replace(edit self, number: Int, fact: Fact<K, R>) -> ignorable Size
     fails WithdrawalError | Contradiction<K, R> {
   spec others = (old @standing).with_item_at(number, none)
@@ -372,7 +372,6 @@ pub fn DisjointSets.replace(edit self, number: Int, fact: Fact<K, R>) -> ignorab
   }
 
   claim if fails { @is_just_as(old self) }
-
   claim (fails WithdrawalError) == (fact_at(old @standing, number) is none)
   claim if fails WithdrawalError(error) {
     identical(self, old self)

@@ -5,7 +5,8 @@
 
 part of offsets
 
-// Withdraws statements that are all about this node's group.
+// Withdraws statements that are all about this node's group. The proof that `set_aside` does the
+// same has to see it `inline`.
 inline fn DisjointSets.withdraw_from(edit self, node: Size, numbers: [Size]) {
   proved require node < @keys.size
   proved require every number in numbers {
@@ -46,7 +47,7 @@ type Withdrawn<K: Owned, R: Relation> {
 }
 
 // Withdraws a statement that names the key of this node, in a way that `put_back` can undo.
-inline fn DisjointSets.set_aside(edit self, node: Size, number: Size) -> Withdrawn<K, R> {
+fn DisjointSets.set_aside(edit self, node: Size, number: Size) -> Withdrawn<K, R> {
   proved require node < @keys.size and names(@standing, number, @keys.key_at(node))
   claim identical(@standing, (old @standing).with_item_at(number, none))
   claim result.tells_apart(self, old self)

@@ -388,7 +388,7 @@ inline fn DisjointSets.after_two_calls(self, number: Int, fact: Fact<K, R>) -> D
   sets
 }
 
-// This is only for the claim on `set_aside`, in the same way.
+// The sets that a plain withdrawal would leave. This is only for the claim on `set_aside`.
 inline fn DisjointSets.after_withdrawing(self, node: Size, number: Size) -> DisjointSets<K, R> {
   proved require node < @keys.size and names(@standing, number, @keys.key_at(node))
 
