@@ -181,7 +181,7 @@ With the package's three relations, more is proved:
 - The proofs of the answers need your relation's functions to return for *every* input, not just those that you use. So they don't cover one that could overflow, as adding Ints can, or outgrow memory, as ratios of big numbers can. `Offset` has a proof of its own.
 - They also need `==` to notice every difference. So they don't cover a relation or a value that has its own `equals`, or holds a Map or a Set, whose `==` ignores order. One with its own `equals` is tested.
 - `stet add` still reports calls of `panic`, unproved guards and loops that may not end, since it counts those without reading the claims. The guards stay in your build as run-time checks.
-- To use these rules in a proof of your own, put a claim on your function, and cite `is_lawful()` of `Offset`, `Parity` or `Permutation`, as slow/promises.txt does. With a relation of your own, that proof may need steps. It's also the only way to prove that `relate`, `anchor`, `withdraw`, `withdraw_all`, `replace` and `clear` end without a panic on your relation.
+- To use these rules in a proof of your own, put a claim on your function, and cite `is_lawful()` of `Offset`, `Parity` or `Permutation`, as slow/promises.txt does. With a relation of your own, that proof may need steps. Of an accepted `replace`, it can use which statements then stand, and so every relation and value, but not that the sets are identical to those of the two calls. It's also the only way to prove that `relate`, `anchor`, `withdraw`, `withdraw_all`, `replace` and `clear` end without a panic on your relation.
 - A program that says `must not panic` can't call `relate`, `withdraw`, `withdraw_all`, `replace` or `clear`, and needs a claim of its own to call `anchor`. Say `must only panic explicitly`, and put `claim never panics except [offsets.count_statement]` on your function.
 
 ### What's only tested

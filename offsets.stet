@@ -357,7 +357,7 @@ pub fn DisjointSets.clear(edit self, key: read K) -> ignorable List<Size> {
 // such statement stands, or `fact` contradicts the others that do, it fails and changes nothing.
 //
 // `withdraw`, `relate` and `anchor` each make a proof-only value that nothing reads. Without one,
-// `stet prove` reports a gap of its own where this function or its claims call them.
+// `stet prove` reports a gap of its own where they're called here or in `after_two_calls`.
 pub fn DisjointSets.replace(edit self, number: Int, fact: Fact<K, R>) -> ignorable Size
     fails WithdrawalError | Contradiction<K, R> {
   spec others = (old @standing).with_item_at(number, none)
@@ -365,10 +365,6 @@ pub fn DisjointSets.replace(edit self, number: Int, fact: Fact<K, R>) -> ignorab
     fact_at(old @standing, number) is not none
       and result == old @standing.size
       and identical(@standing, others + [some(fact)])
-  }
-
-  claim if (old self).after_two_calls(number, fact) returns by_hand {
-    if succeeds { identical(by_hand, some(self)) } else { by_hand is none }
   }
 
   claim if fails { @is_just_as(old self) }

@@ -36,6 +36,7 @@ pub fn make_every_call<K: Key + Owned + Copy, R: Relation>(
   sets.withdraw_all(numbers) catch _ {}
   sets.clear(from)
   _ = sets.replace(number, fact) catch _ {}
+  _ = sets.after_replacing(number, fact)
 }
 
 // Makes every call on any sets, so that each one's claims are proved for R. Returns whether the

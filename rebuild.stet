@@ -46,12 +46,12 @@ type Withdrawn<K: Owned, R: Relation> {
   entries: List<Entry>,
 }
 
-// Withdraws a statement that names the key of this node, in a way that `put_back` can undo.
-fn DisjointSets.set_aside(edit self, node: Size, number: Size) -> Withdrawn<K, R> {
+// Withdraws a statement that names the key of this node, in a way that `put_back` can undo. It's
+// `inline` for the same proof.
+inline fn DisjointSets.set_aside(edit self, node: Size, number: Size) -> Withdrawn<K, R> {
   proved require node < @keys.size and names(@standing, number, @keys.key_at(node))
   claim identical(@standing, (old @standing).with_item_at(number, none))
   claim result.tells_apart(self, old self)
-  claim if (old self).after_withdrawing(node, number) returns sets { identical(sets, self) }
 
   root = @forest.root(node)
   prove tree_of(@keys, @forest, @standing, number) == root

@@ -373,8 +373,32 @@ internal proof fn DisjointSets.shares_derivation(
   }
 }
 
-// The sets that withdrawing and then stating would leave, or none if either would fail. This is
-// only for the claim on `replace`, whose proof has to see it `inline`.
+// The sets that replacing would leave, or none if it would fail. It's only here for its claim. If
+// that were on `replace`, each importer who relies on that call would have to prove it again for
+// their own types, and `stet prove` gets stuck on it there.
+internal fn DisjointSets.after_replacing(
+  self,
+  number: Int,
+  fact: Fact<K, R>,
+) -> DisjointSets<K, R>? {
+  claim if @after_two_calls(number, fact) returns by_hand { identical(result, by_hand) }
+
+  // Setting a statement aside leaves the same sets as withdrawing it.
+  prove if fact_at(@standing, number) is some(former)
+      and @keys.position(former.first_key()) is some(node)
+      and @after_withdrawing(node, number) returns withdrawn
+      and @after_setting_aside(node, number) returns set_aside {
+    identical(withdrawn, set_aside)
+  }
+
+  var sets = self
+  _ = sets.replace(number, fact) catch _ { return none }
+  sets
+}
+
+// The rest are only for that claim, whose proof has to see them `inline`.
+
+// The sets that withdrawing and then stating would leave, or none if either would fail.
 inline fn DisjointSets.after_two_calls(self, number: Int, fact: Fact<K, R>) -> DisjointSets<K, R>? {
   var sets = self
   sets.withdraw(number) catch _ { return none }
@@ -388,11 +412,18 @@ inline fn DisjointSets.after_two_calls(self, number: Int, fact: Fact<K, R>) -> D
   sets
 }
 
-// The sets that a plain withdrawal would leave. This is only for the claim on `set_aside`.
 inline fn DisjointSets.after_withdrawing(self, node: Size, number: Size) -> DisjointSets<K, R> {
   proved require node < @keys.size and names(@standing, number, @keys.key_at(node))
 
   var sets = self
   sets.withdraw_from(node, [number])
+  sets
+}
+
+inline fn DisjointSets.after_setting_aside(self, node: Size, number: Size) -> DisjointSets<K, R> {
+  proved require node < @keys.size and names(@standing, number, @keys.key_at(node))
+
+  var sets = self
+  _ = sets.set_aside(node, number)
   sets
 }
