@@ -81,7 +81,7 @@ An accepted statement *stands* until it's withdrawn. The sets always answer, exp
 A withdrawal that fails changes nothing. Its `WithdrawalError` is `:not_given_out(number)` or `:already_withdrawn(number)`, and can be printed.
 
 ### Changing many statements
-**Many single calls in one large group are slow,** since each `withdraw`, `clear` or `replace` rebuilds the whole group. Replacing each relation of a line of 8,000 takes about 9 seconds, and twice as many take at least four times as long. `withdraw_all` rebuilds each group just once, so use it instead:
+**Many single calls in one large group are slow,** since each `withdraw`, `clear` or `replace` rebuilds the whole group. Replacing each relation of a line of 8,000 takes about 10 seconds, and twice as many take at least four times as long. `withdraw_all` rebuilds each group just once, so use it instead:
 - **To measure a group again,** pass it the numbers of the old measurements, and then state the new ones. The statements that you keep, such as the anchors, keep their numbers. The old ones are gone even if a new one is refused, so copy the sets first if you may want to go back.
 - **To clear many keys,** write `sets.withdraw_all(keys.flat_map(key => sets.numbers_naming(key)))`.
 
