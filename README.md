@@ -76,7 +76,7 @@ A refused statement fails with a `Contradiction`, which has the statement and th
 Stet doesn't let one function pass on the Contradictions of two differently typed sets, so catch one of them, as the demo's `main` does.
 
 ### Withdrawing
-An accepted statement *stands* until it's withdrawn. The sets always answer, explain, accept and refuse as if they'd been given only the standing statements, in their order and under their numbers. So a statement that only repeated what was known takes over once it's needed, and a key that no standing statement names drops out of `groups()`. Numbers never change and are never reused, and `statement_count` includes withdrawn ones.
+An accepted statement *stands* until it's withdrawn. The sets always answer, explain, accept and refuse as if they'd been given only the standing statements, in their order and under their numbers. A statement that follows from earlier standing ones is accepted and numbered, but isn't cited until it's needed, so a chain needn't be the shortest. A key that no standing statement names is in a group of its own, which `groups()` leaves out. Numbers never change and are never reused, and `statement_count` includes withdrawn ones.
 
 A withdrawal that fails changes nothing. Its `WithdrawalError` is `:not_given_out(number)` or `:already_withdrawn(number)`, and can be printed.
 
