@@ -1,8 +1,5 @@
 import ../relation { broken_law }
-
-fn permutation(images: [Int]) -> Permutation {
-  Permutation.of(images) else panic("the test gave a list that isn't a permutation")
-}
+import ../test/support/samples { permutation }
 
 // Any list gives a permutation: the one that sorts it.
 fn sorting(items: [u8]) -> Permutation {

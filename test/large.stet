@@ -4,6 +4,7 @@
 import big { Integer }
 import offsets { DisjointSets, Offset }
 import random
+import ./support/timing { timed }
 
 const key_count = 1_000_000
 
@@ -47,12 +48,6 @@ fn run(order: Order) {
 
   if sets.group(0).size != key_count { panic("the group has lost keys") }
   if sets.groups().map(group => group.size) != [key_count] { panic("there isn't just one group") }
-}
-
-fn timed<E>(label: Str, work: fn() fails E) fails E {
-  start = Clock.monotonic()
-  work()
-  Console.print("{label} took {(Clock.monotonic() - start).ms()} ms")
 }
 
 fn main() {

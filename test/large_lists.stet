@@ -4,6 +4,8 @@
 
 import big { Integer }
 import offsets { DisjointSets, Offset }
+import ./support/samples { lines_of_ten }
+import ./support/timing { timed }
 
 const line_size = 100_000
 const leaf_count = 200_000
@@ -43,15 +45,9 @@ fn clear_leaves() {
   )
 }
 
-// Each line has ten keys, and so nine statements.
 fn cut_lines() {
   var sets = DisjointSets<Int, Offset>()
-  timed(
-    "making the lines",
-    () => for key in 0..10 * line_count {
-      if key % 10 != 0 { sets.relate(key - 1, key, Offset(3)) }
-    },
-  )
+  timed("making the lines", () => { sets = lines_of_ten(line_count, Offset(3)) })
 
   timed(
     "cutting each line twice",
@@ -70,12 +66,6 @@ fn cut_lines() {
 
   timed("withdrawing from every group at once", () => sets.withdraw_all(rest))
   if not sets.groups().is_empty() { panic("a key is still named") }
-}
-
-fn timed<E>(label: Str, work: fn() fails E) fails E {
-  start = Clock.monotonic()
-  work()
-  Console.print("{label} took {(Clock.monotonic() - start).ms()} ms")
 }
 
 fn main() {

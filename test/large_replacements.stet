@@ -2,6 +2,8 @@
 // rebuilt a group that only the new statement names, wouldn't finish.
 
 import offsets { Contradiction, DisjointSets, Fact, Offset, Statement }
+import ./support/samples { lines_of_ten }
+import ./support/timing { timed }
 
 const line_count = 100_000
 const ring_size = 1_000_000
@@ -17,13 +19,8 @@ fn expect_refusal(edit sets: DisjointSets<Int, Offset>, number: Int, fact: Fact<
   panic("a contradiction was accepted")
 }
 
-// Each line has ten keys, and so nine statements.
 fn mend_lines() {
-  var sets = DisjointSets<Int, Offset>()
-  for key in 0..10 * line_count {
-    if key % 10 != 0 { sets.relate(key - 1, key, Offset(1)) }
-  }
-
+  var sets = lines_of_ten(line_count, Offset(1))
   timed(
     "refusing a replacement in each line",
     () => for line in 0..line_count {
@@ -73,12 +70,6 @@ fn mend_ring() {
   )
 
   if sets.groups().map(group => group.size) != [ring_size + 100_000] { panic("a key is astray") }
-}
-
-fn timed<E>(label: Str, work: fn() fails E) fails E {
-  start = Clock.monotonic()
-  work()
-  Console.print("{label} took {(Clock.monotonic() - start).ms()} ms")
 }
 
 fn main() {

@@ -2,17 +2,14 @@
 // was withdrawn before, or that cleared a key one statement at a time, wouldn't finish.
 
 import offsets { DisjointSets, Offset }
+import ./support/samples { lines_of_ten }
+import ./support/timing { timed }
 
 const line_count = 100_000
 const spoke_count = 200_000
 
-// Each line has ten keys, and so nine statements.
 fn cut_lines() {
-  var sets = DisjointSets<Int, Offset>()
-  for key in 0..10 * line_count {
-    if key % 10 != 0 { sets.relate(key - 1, key, Offset(3)) }
-  }
-
+  var sets = lines_of_ten(line_count, Offset(3))
   timed("cutting each line", () => for line in 0..line_count { sets.withdraw(9 * line + 4) })
   timed(
     "rejoining and cutting one",
@@ -66,12 +63,6 @@ fn clear_repeats() {
       if sets.clear(1) != [number] { panic("the wrong statements were withdrawn") }
     },
   )
-}
-
-fn timed<E>(label: Str, work: fn() fails E) fails E {
-  start = Clock.monotonic()
-  work()
-  Console.print("{label} took {(Clock.monotonic() - start).ms()} ms")
 }
 
 fn main() {

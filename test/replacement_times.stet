@@ -4,6 +4,7 @@
 import big { Integer }
 import offsets { Anchor, Contradiction, DisjointSets, Fact, Offset, Permutation, Statement }
 import random { Rng }
+import ./support/samples { permutation }
 
 const few = 5
 
@@ -11,10 +12,6 @@ const few = 5
 const jitter = 20us
 
 type Refusal = Contradiction<Int, Permutation>
-
-fn permutation(images: [Int]) -> Permutation {
-  Permutation.of(images) else panic("that isn't a permutation")
-}
 
 // Swaps this position with the next.
 fn swap_at(position: Size) -> Permutation {

@@ -1,5 +1,6 @@
 import big { Integer }
 import offsets { DisjointSets, Offset, Parity, Permutation }
+import ../test/support/samples { permutation }
 
 test "an anchor gives values to its group, including keys that join later" {
   var clocks = DisjointSets<Text, Offset>()
@@ -42,7 +43,7 @@ test "two anchored groups join only if their anchors agree" {
 }
 
 test "values don't settle a relation, and don't excuse a wrong one" {
-  swap = Permutation.of([0, 2, 1]) else panic("it's a swap")
+  swap = permutation([0, 2, 1])
   var sets = DisjointSets<Text, Permutation>()
   sets.anchor("a", 0)
   sets.anchor("b", 0)

@@ -1,4 +1,5 @@
 import offsets { DisjointSets, Parity }
+import ./helpers { groups_of }
 
 test "groups list their keys in the order that they were first named" {
   var sets = DisjointSets<Text, Parity>()
@@ -8,7 +9,7 @@ test "groups list their keys in the order that they were first named" {
   sets.relate("a", "d", :same)
   expect sets.group("c") == ["d", "b", "c", "a"]
   expect sets.group("stranger") == ["stranger"]
-  expect sets.groups().map(group => group.join(" ")) == ["d b c a", "alone"]
+  expect groups_of(sets) == ["d b c a", "alone"]
 }
 
 test "a refused statement adds no key" {
@@ -23,5 +24,5 @@ test "groups are listed by their first keys, whatever their sizes" {
   sets.anchor("z", true)
   sets.relate("c", "b", :same)
   sets.relate("a", "b", :same)
-  expect sets.groups().map(group => group.join(" ")) == ["y x", "z", "c b a"]
+  expect groups_of(sets) == ["y x", "z", "c b a"]
 }

@@ -1,4 +1,5 @@
 import offsets { DisjointSets, Offset, Parity, Permutation }
+import ../test/support/samples { permutation }
 
 test "two statements settle how the first and third clocks compare" {
   var clocks = DisjointSets<Text, Offset>()
@@ -33,8 +34,8 @@ test "an odd cycle of opposites is refused, and an even one is accepted" {
 }
 
 test "relations are composed in the order of the path" {
-  first = Permutation.of([1, 0]) else panic("it's a swap")
-  second = Permutation.of([0, 2, 1]) else panic("it's a swap")
+  first = permutation([1, 0])
+  second = permutation([0, 2, 1])
   var sets = DisjointSets<Text, Permutation>()
   sets.relate("a", "b", first)
   sets.relate("b", "c", second)

@@ -1,17 +1,7 @@
 import big { Integer }
-import offsets { Anchor, DisjointSets, Fact, Offset, Permutation, Statement }
-
-fn relation(from: Text, to: Text, amount: Int) -> Fact<Text, Offset> {
-  :relation(Statement { from, to, relation: Offset(amount) })
-}
-
-fn anchor(key: Text, value: Int) -> Fact<Text, Offset> {
-  :anchor(Anchor { key, value: Integer.from_int(value) })
-}
-
-fn groups_of(sets: DisjointSets<Text, Offset>) -> List<Text> {
-  sets.groups().map(group => group.join(" "))
-}
+import offsets { DisjointSets, Offset, Permutation, Statement }
+import ../test/support/samples { permutation }
+import ./helpers { anchor, groups_of, relation }
 
 test "a mistyped reading is replaced under the next number" {
   var clocks = DisjointSets<Text, Offset>()
@@ -61,11 +51,11 @@ test "a statement is replaced by one of the other kind" {
 
 test "a replaced permutation is composed in its place along the chain" {
   var sets = DisjointSets<Text, Permutation>()
-  sets.relate("a", "b", Permutation.of([1, 0]) else never)
-  sets.relate("b", "c", Permutation.of([0, 2, 1]) else never)
+  sets.relate("a", "b", permutation([1, 0]))
+  sets.relate("b", "c", permutation([0, 2, 1]))
   expect sets.relation("a", "c") == Permutation.of([2, 0, 1])
 
-  mirror = Permutation.of([2, 1, 0]) else never
+  mirror = permutation([2, 1, 0])
   expect sets.replace(0, :relation(Statement { from: "a", to: "b", relation: mirror })) == 2
   expect sets.relation("a", "c") == Permutation.of([1, 2, 0])
   expect sets.explain("a", "c")?.numbers() == [2, 1]

@@ -1,9 +1,7 @@
 import big { Integer }
 import offsets { DisjointSets, Offset, Permutation }
-
-fn groups_of(sets: DisjointSets<Text, Offset>) -> List<Text> {
-  sets.groups().map(group => group.join(" "))
-}
+import ../test/support/samples { permutation }
+import ./helpers { groups_of }
 
 test "a refused statement is accepted once the wrong one is withdrawn" {
   var clocks = DisjointSets<Text, Offset>()
@@ -56,10 +54,10 @@ test "each part of a group takes its values from its own earliest anchor" {
 }
 
 test "a ring of permutations is walked the other way once it's cut" {
-  swap = Permutation.of([0, 2, 1]) else never
-  turn = Permutation.of([2, 0, 1]) else never
+  swap = permutation([0, 2, 1])
+  turn = permutation([2, 0, 1])
   var sets = DisjointSets<Text, Permutation>()
-  sets.relate("a", "b", Permutation.of([1, 0]) else never)
+  sets.relate("a", "b", permutation([1, 0]))
   sets.relate("b", "c", swap)
   sets.relate("c", "d", turn)
   sets.relate("d", "a", turn)

@@ -1,11 +1,7 @@
 import big { Integer }
 import offsets { DisjointSets, Offset, Permutation }
-
-fn groups_of(sets: DisjointSets<Text, Offset>) -> List<Text> {
-  sets.groups().map(group => group.join(" "))
-}
-
-fn permutation(images: [Int]) -> Permutation { Permutation.of(images) else never }
+import ../test/support/samples { permutation }
+import ./helpers { groups_of }
 
 test "a list may name relations and anchors of several groups, in any order and twice" {
   var sets = DisjointSets<Text, Offset>()
@@ -52,7 +48,7 @@ test "spare permutations take over from those in the list, and a copy is left al
   sets.withdraw_all([3, 0])
   expect sets.relation("a", "d") == permutation([2, 1, 0])
   expect sets.explain("a", "d")?.numbers() == [2, 1, 4]
-  expect sets.groups().map(group => group.join(" ")) == ["b c a d"]
+  expect groups_of(sets) == ["b c a d"]
   expect before.explain("a", "d")?.numbers() == [0, 1, 3]
 }
 
