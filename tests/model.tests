@@ -4,7 +4,7 @@
 import offsets {
   Chain, Contradiction, Derivation, DisjointSets, Anchor, Fact, Statement, WithdrawalError,
 }
-import random
+import random { Rng }
 import ./arithmetic { Arithmetic, Flip, Notch, Shift, Shuffle }
 
 // A withdrawn statement keeps its place in the list, and says nothing.
@@ -178,27 +178,28 @@ fn Trial.state(edit self, said: Said<A>) {
   expect is_consistent(@facts)
 }
 
-fn Trial.withdraw(edit self, number: Int) {
+// How a call has to fail if it's given this number, or none if a statement stands under it.
+fn Trial.expected_error(self, number: Int) -> WithdrawalError? {
   match @facts.get(number) {
-    none => expect @sets.withdraw(number) fails :not_given_out(given) and given == number
-    some(:withdrawn) =>
-      expect @sets.withdraw(number) fails :already_withdrawn(given) and given == number
-    some(_) => {
-      @sets.withdraw(number) catch error { panic("{error}") }
-      @facts[number] = :withdrawn
-    }
+    none => :not_given_out(number)
+    some(:withdrawn) => :already_withdrawn(number)
+    some(_) => none
   }
 }
 
-fn Trial.withdraw_all(edit self, numbers: [Int]) {
-  for number in numbers {
-    match @facts.get(number) {
-      none => expect @sets.withdraw_all(numbers) fails :not_given_out(given) and given == number
-      some(:withdrawn) =>
-        expect @sets.withdraw_all(numbers) fails :already_withdrawn(given) and given == number
-      some(_) => continue
-    }
+fn Trial.withdraw(edit self, number: Int) {
+  if @expected_error(number) is some(expected) {
+    expect @sets.withdraw(number) fails error and error == expected
+    return
+  }
 
+  @sets.withdraw(number) catch error { panic("{error}") }
+  @facts[number] = :withdrawn
+}
+
+fn Trial.withdraw_all(edit self, numbers: [Int]) {
+  if numbers.filter_map(number => @expected_error(number)).first() is some(expected) {
+    expect @sets.withdraw_all(numbers) fails error and error == expected
     return
   }
 
@@ -209,25 +210,23 @@ fn Trial.withdraw_all(edit self, numbers: [Int]) {
 // A replacement that fails leaves the list as it was, which `check_answers` then holds the sets to.
 fn Trial.replace(edit self, number: Int, said: Said<A>) {
   fact = said.real() else panic("that can't be stated")
-  match @facts.get(number) {
-    none => expect @sets.replace(number, fact) fails :not_given_out(given) and given == number
-    some(:withdrawn) =>
-      expect @sets.replace(number, fact) fails :already_withdrawn(given) and given == number
-    some(_) => {
-      var others = copy @facts
-      others[number] = :withdrawn
-      new_number = {
-        @sets.replace(number, fact) catch WithdrawalError { panic("#{number} stands") }
-      } catch contradiction {
-        check_refusal(others, said, contradiction)
-        return
-      }
-
-      expect new_number == @facts.size
-      @facts = others + [said]
-      expect is_consistent(@facts)
-    }
+  if @expected_error(number) is some(expected) {
+    expect @sets.replace(number, fact) fails WithdrawalError(error) and error == expected
+    return
   }
+
+  var others = copy @facts
+  others[number] = :withdrawn
+  new_number = {
+    @sets.replace(number, fact) catch WithdrawalError { panic("#{number} stands") }
+  } catch contradiction {
+    check_refusal(others, said, contradiction)
+    return
+  }
+
+  expect new_number == @facts.size
+  @facts = others + [said]
+  expect is_consistent(@facts)
 }
 
 fn Trial.clear(edit self, key: Int) {
@@ -327,21 +326,32 @@ test "the sets agree with the model on longer runs" {
   try_long_run<Notch>(seed)
 }
 
-// Random statements seldom close a long cycle, or join two groups whose anchors agree. These are
-// all true of a hidden world, in which each key is some way from one origin.
+// A hidden world, in which each key is some way from one origin. Random statements seldom close a
+// long cycle, or join two groups whose anchors agree, but those that are true of a world often do.
+type World<A: Arithmetic> { ways: List<A>, origin: i128 }
+
+fn World.draw(edit rng: Rng, key_count: Size) -> World<A> {
+  ways = List.filled_by(key_count, _ => A.sample(rng.below(6)))
+  World { ways, origin: A.sample_value(rng.below(6)) }
+}
+
+fn World.anchor(self, key: Int) -> Said<A> { :equals(key, @ways[key].moved(@origin)) }
+
+fn World.relation(self, from: Int, to: Int) -> Said<A> {
+  :relates(from, to, @ways[from].undone().followed_by(@ways[to]))
+}
+
+// A true statement about the key. One in four is an anchor, and the rest relate it to the other.
+fn World.draw_truth(self, edit rng: Rng, key: Int, other: Int) -> Said<A> {
+  if rng.below(4) == 0 { @anchor(key) } else { @relation(key, other) }
+}
+
 fn try_true_run<A: Arithmetic>(seed: Int) {
   var rng = random.new(seed), trial = Trial<A> {}
-  ways = List.filled_by(16, _ => A.sample(rng.below(6)))
-  origin = A.sample_value(rng.below(6))
+  world = World<A>.draw(edit rng, 16)
   for _ in 0..32 {
     (key, other) = (rng.below(16), rng.below(16))
-    trial.state(
-      if rng.below(4) == 0 {
-        :equals(key, ways[key].moved(origin))
-      } else {
-        :relates(key, other, ways[key].undone().followed_by(ways[other]))
-      }
-    )
+    trial.state(world.draw_truth(edit rng, key, other))
   }
 
   expect trial.facts.size == 32
@@ -360,15 +370,14 @@ test "statements that are all true are all accepted" {
 // over. The rest are guesses, which can be accepted once a withdrawal has made room for them.
 fn try_withdrawals<A: Arithmetic>(seed: Int) {
   var rng = random.new(seed), trial = Trial<A> {}
-  ways = List.filled_by(10, _ => A.sample(rng.below(6)))
-  origin = A.sample_value(rng.below(6))
+  world = World<A>.draw(edit rng, 10)
   for _ in 0..4 {
     for _ in 0..8 {
       (key, other) = (rng.below(10), rng.below(10))
       trial.state(match rng.below(8) {
-        0 | 1 => :equals(key, ways[key].moved(origin))
+        0 | 1 => world.anchor(key)
         2 => :relates(key, other, A.sample(rng.below(6)))
-        else => :relates(key, other, ways[key].undone().followed_by(ways[other]))
+        else => world.relation(key, other)
       })
     }
 
@@ -394,20 +403,13 @@ test "the sets agree with the model as groups split and join again" {
 // have cycles and spare anchors, and they often repeat one.
 fn try_lists<A: Arithmetic>(seed: Int) {
   var rng = random.new(seed), trial = Trial<A> {}
-  ways = List.filled_by(12, _ => A.sample(rng.below(6)))
-  origin = A.sample_value(rng.below(6))
+  world = World<A>.draw(edit rng, 12)
   for _ in 0..6 {
     for _ in 0..10 {
       // Keys are only related if they're a multiple of three apart.
       key = rng.below(12)
       other = (key + 3 * rng.below(4)) % 12
-      trial.state(
-        if rng.below(4) == 0 {
-          :equals(key, ways[key].moved(origin))
-        } else {
-          :relates(key, other, ways[key].undone().followed_by(ways[other]))
-        }
-      )
+      trial.state(world.draw_truth(edit rng, key, other))
     }
 
     var numbers = List<Int>()
@@ -434,16 +436,15 @@ test "the sets agree with the model as lists of statements are withdrawn" {
 // replaces one is often refused, after some other statement has taken over from it.
 fn try_replacements<A: Arithmetic>(seed: Int) {
   var rng = random.new(seed), trial = Trial<A> {}
-  ways = List.filled_by(8, _ => A.sample(rng.below(6)))
-  origin = A.sample_value(rng.below(6))
+  world = World<A>.draw(edit rng, 8)
   for round in 0..30 {
     (key, other) = (rng.below(8), rng.below(8))
     is_guess = round >= 10 and rng.below(3) > 0
     said: Said<A> = match (rng.below(4) == 0, is_guess) {
       (true, true) => :equals(key, A.sample_value(rng.below(6)))
-      (true, false) => :equals(key, ways[key].moved(origin))
+      (true, false) => world.anchor(key)
       (false, true) => :relates(key, other, A.sample(rng.below(6)))
-      (false, false) => :relates(key, other, ways[key].undone().followed_by(ways[other]))
+      (false, false) => world.relation(key, other)
     }
 
     if round < 10 {
