@@ -43,7 +43,10 @@ fn is_remembered<R: Relation>(
     and sets.explain_value(to)?.value == value
 }
 
+// A proof knows a helper by its claims, so each function on the way up needs one of its own.
 fn is_remembered_at_first<R: Relation>(relation: R, value: R.Value) -> Bool {
+  claim if is_lawful<R>() { result }
+
   var sets = DisjointSets<Text, R>()
   is_remembered(edit sets, "a", "b", relation, value)
 }
