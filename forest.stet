@@ -58,10 +58,12 @@ pub type Forest<R: Relation> {
   claim @rings.describes(@next, @roots)
   claim @history.is_consistent(@roots, @newest) and @history.explains(@nodes, @roots)
 
-// What a tree's members held before it was dissolved, in the order of `members`.
-pub type Tree<R: Relation> { pub readonly members: List<Size>, places: List<Place<R>> }
+// One tree's nodes, in increasing order.
+pub type Tree { pub readonly root: Size, pub readonly members: List<Size> }
+  claim has_no_repeats(@members)
 
-type Place<R: Relation> { node: Node<R>, next: Size }
+// What a node held before its tree was dissolved.
+pub type SavedNode<R: Relation> { node: Node<R>, next: Size }
 
 pub fn Forest.new() -> Forest<R> {
   claim result.roots.size == 0
@@ -153,6 +155,14 @@ pub fn Forest.members(self, node: Size) -> List<Size> {
 
   members.sort()
   members
+}
+
+// The tree that a node is in.
+pub fn Forest.tree(self, node: Size) -> Tree {
+  require node < @nodes.size
+  claim result.root == @roots[node] and @has_tree(result)
+
+  Tree { root: @root(node), members: @members(node) }
 }
 
 // The relation that takes a node's value to its root's.
@@ -300,16 +310,11 @@ internal fn Forest.join(
   parent
 }
 
-// Takes a node's tree apart, so that each of its members is in a tree of its own. The result has
-// what `put_back` needs if `is_kept`, and otherwise just the members.
-pub fn Forest.dissolve(edit self, node: Size, is_kept: Bool = false) -> Tree<R> {
-  require node < @nodes.size
-  spec root = (old @roots)[node]
-  claim every other: Size {
-    result.members.has(other) == ((old @roots).get(other) == root)
-  }
-
-  claim if is_kept { result.is_from(old self) }
+// Takes a tree apart, so that each of its members is in a tree of its own. What each one held is
+// passed to `keep`, in their order.
+internal fn Forest.dissolve(edit self, tree: Tree, keep: fn(take SavedNode<R>)) {
+  spec root = tree.root
+  proved require @has_tree(tree)
   claim @roots.size == old @roots.size and @is_part_of(old self)
   claim every other, former in old @roots {
     if former == root {
@@ -321,14 +326,11 @@ pub fn Forest.dissolve(edit self, node: Size, is_kept: Bool = false) -> Tree<R> 
     }
   }
 
-  // `is_kept` makes no other difference.
-  claim @is_dissolved(old self, root) and result.members == (old self).members(node)
+  claim @is_dissolved(old self, root)
 
   prove @next.size == @nodes.size
   proof @dissolving_leaves_a_part(root)
-  members = @members(node)
-  var places = List<Place<R>>()
-  if is_kept { places.reserve(members.size) }
+  members = tree.members
   for done, member in members {
     invariant @nodes.size == old @nodes.size and @next.size == @nodes.size
     invariant every other in 0..@nodes.size {
@@ -339,16 +341,11 @@ pub fn Forest.dissolve(edit self, node: Size, is_kept: Bool = false) -> Tree<R> 
       }
     }
 
-    invariant places.size == if is_kept { done } else { 0 }
-    invariant every i, place in places { (old self).has_at(members[i], place) }
-
     prove not members[..done].has(member)
-    place = Place {
+    keep(SavedNode {
       node: replace(edit @nodes[member], Node { link: none, size: 1 }),
       next: replace(edit @next[member], member),
-    }
-
-    if is_kept { places.push(place) }
+    })
   }
 
   prove identical(@nodes, reset(old @nodes, @roots, root, Node<R> { link: none, size: 1 }))
@@ -359,32 +356,30 @@ pub fn Forest.dissolve(edit self, node: Size, is_kept: Bool = false) -> Tree<R> 
   @newest = proof_only(reset(@newest, @roots, root, -1))
   @to_roots = proof_only(reset(@to_roots, @roots, root, Ideal<R>.identity()))
   @roots = proof_only(separated(@roots, root))
-
-  Tree { members, places }
 }
 
-// Moves the tree of `root` back to where it was in `whole`, however its members have been joined to
+// Moves a dissolved tree back to where it was in `whole`, however its members have been joined to
 // each other since.
 internal fn Forest.put_back(
   edit self,
-  take tree: Tree<R>,
+  tree: Tree,
+  take saved: List<SavedNode<R>>,
   whole: ProofOnly<Forest<R>>,
-  root: ProofOnly<Size>,
 ) {
-  proved require tree.is_from(whole) and @matches_outside(whole, root)
-  proved require every node: Size { tree.members.has(node) == (whole.roots.get(node) == root) }
+  proved require whole.has_tree(tree) and whole.is_saved_in(tree.members, saved)
+  proved require @matches_outside(whole, tree.root)
   claim identical(self, whole)
   claim never allocates  // So no relation is copied or composed.
 
-  Tree { members, places } = take tree
-  for done, place in take places {
+  members = tree.members
+  for done, former in take saved {
     invariant @nodes.size == whole.nodes.size and @next.size == whole.next.size
-    invariant every node, former in whole.roots {
-      if former != root or members[..done].has(node) { @matches_at(whole, node) }
+    invariant every node, root in whole.roots {
+      if root != tree.root or members[..done].has(node) { @matches_at(whole, node) }
     }
 
-    @next[members[done]] = place.next
-    @nodes[members[done]] = take place.node
+    @next[members[done]] = former.next
+    @nodes[members[done]] = take former.node
   }
 
   prove identical(@nodes, whole.nodes) and identical(@next, whole.next)
@@ -620,15 +615,29 @@ pub proof fn Forest.still_agrees(
   claim if before.agrees(a, a_value, b, b_value) { @agrees(a, a_value, b, b_value) }
 }
 
-spec fn Forest.has_at(self, node: Int, place: Place<R>) -> Bool {
-  identical(@nodes.get(node), some(place.node)) and @next.get(node) == place.next
-}
-
-// Whether the tree has what its members hold in this forest.
-pub spec fn Tree.is_from(self, forest: Forest<R>) -> Bool {
+spec fn has_no_repeats(nodes: [Size]) -> Bool {
   opaque
 
-  @places.size == @members.size and every i, place in @places { forest.has_at(@members[i], place) }
+  every j in 0..nodes.size {
+    every i in 0..j { nodes[i] != nodes[j] }
+  }
+}
+
+// Whether the tree lists just the nodes that have its root.
+pub spec fn Forest.has_tree(self, tree: Tree) -> Bool {
+  @roots.get(tree.root) == tree.root
+    and every node: Size { tree.members.has(node) == (@roots.get(node) == tree.root) }
+}
+
+pub spec fn Forest.holds_at(self, node: Int, saved: SavedNode<R>) -> Bool {
+  identical(@nodes.get(node), some(saved.node)) and @next.get(node) == saved.next
+}
+
+// Whether `saved` has what each of these nodes holds here, in their order.
+pub spec fn Forest.is_saved_in(self, nodes: [Size], saved: [SavedNode<R>]) -> Bool {
+  opaque
+
+  saved.size == nodes.size and every i, node in nodes { @holds_at(node, saved[i]) }
 }
 
 // Whether a node holds just what it does in the other forest.

@@ -22,7 +22,9 @@ test "a dissolved tree can be joined again by statements that are older than ano
   forest.join(0, Statement { from: 0, to: 1, relation: :same })
   forest.join(1, Statement { from: 1, to: 2, relation: :opposite })
   forest.join(2, Statement { from: 3, to: 4, relation: :opposite })
-  expect forest.dissolve(1).members == [0, 1, 2]
+  tree = forest.tree(1)
+  expect tree.members == [0, 1, 2]
+  forest.dissolve(tree, _ => {})
   expect every node in 0..3 { forest.members(node) == [node] and forest.root(node) == node }
   expect forest.members(3) == [3, 4] and forest.relation(3, 4) == Parity.opposite
 

@@ -3,10 +3,10 @@
 
 pub module
 
-part rebuild, proofs/offsets, proofs/rebuild
+part rebuild, undo, proofs/offsets, proofs/rebuild
 
 import ./evidence { ideal_of, leads, visits_once }
-import ./forest { Forest, Tree }
+import ./forest { Forest, SavedNode, Tree }
 import ./ideal { Ideal, ideal, ideal_value, takes }
 import ./laws { adds_up }
 import ./meaning {
@@ -280,8 +280,7 @@ pub fn DisjointSets.withdraw(edit self, number: Int) fails WithdrawalError {
   }
 
   _unused: ProofOnly<Bool> = proof_only(true)  // See `replace`.
-  some(some(fact)) = @standing.get(number) else fail @why_missing(number)
-  @withdraw_from(@keys.position(fact.first_key()) else never, [number])
+  @withdraw_from(@forest.tree(@first_node(number)), [number], _ => {})
 }
 
 // Withdraws the statements that have these numbers, which may be in any order and may repeat, and
@@ -317,8 +316,7 @@ pub fn DisjointSets.withdraw_all(edit self, numbers: [Int]) fails WithdrawalErro
       }
     }
 
-    some(some(fact)) = @standing.get(number) else fail @why_missing(number)
-    root = @forest.root(@keys.position(fact.first_key()) else never)
+    root = @forest.root(@first_node(number))
     by_root.get_or_insert(root, []).push(number)
   }
 
@@ -339,7 +337,7 @@ pub fn DisjointSets.withdraw_all(edit self, numbers: [Int]) fails WithdrawalErro
       }
     }
 
-    @withdraw_from(root, listed)
+    @withdraw_from(@forest.tree(root), listed, _ => {})
   }
 }
 
@@ -349,7 +347,10 @@ pub fn DisjointSets.clear(edit self, key: read K) -> ignorable List<Size> {
   claim is_increasing(result) and is_without(@standing, old @standing, result)
 
   numbers = @numbers_naming(key)
-  if @keys.position(key) is some(node) { @withdraw_from(node, numbers) }
+  if @keys.position(key) is some(node) {
+    @withdraw_from(@forest.tree(node), numbers, _ => {})
+  }
+
   numbers
 }
 
@@ -391,20 +392,29 @@ pub fn DisjointSets.replace(edit self, number: Int, fact: Fact<K, R>) -> ignorab
     refutes(others, :value_differs(stated, known), fact)
   }
 
-  some(some(former)) = @standing.get(number) else fail @why_missing(number)
-  withdrawn = @set_aside(@keys.position(former.first_key()) else never, number)
+  undo = @set_aside(number)
   match fact {
     :relation(statement) => @relate(statement.from, statement.to, statement.relation)
     :anchor(anchor) => @anchor(anchor.key, anchor.value)
   } catch refusal {
-    @put_back(withdrawn, proof_only(old self))
+    @put_back(undo, proof_only(old self))
     fail refusal
   }
 }
 
-// Why no statement stands under this number.
-fn DisjointSets.why_missing(self, number: Int) -> WithdrawalError {
-  if 0 <= number < @statement_count { :already_withdrawn(number) } else { :not_given_out(number) }
+// The node of the first key that this statement names. It fails if no such statement stands.
+fn DisjointSets.first_node(self, number: Int) -> Size fails WithdrawalError {
+  claim succeeds == (fact_at(@standing, number) is not none)
+  claim if succeeds {
+    names(@standing, number, @keys.key_at(result))
+      and tree_of(@keys, @forest, @standing, number) == @forest.roots[result]
+  }
+
+  match @standing.get(number) {
+    none => fail :not_given_out(number)
+    some(none) => fail :already_withdrawn(number)
+    some(some(fact)) => @keys.position(fact.first_key()) else never
+  }
 }
 
 // Returns the key's node, which is made if the key is new. Without `inline`, `stet prove` reports a

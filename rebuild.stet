@@ -1,126 +1,80 @@
-// Puts a group together again from its standing statements, once some have been withdrawn.
+// Withdraws statements, by taking their group apart and putting it together again from those that
+// still stand.
 //
 // They're taken in their first order, so the same ones are cited as if the others had never been
 // made. They agreed before, so they aren't checked again.
 
 part of offsets
 
-// Withdraws statements that are all about this node's group. The proof that `set_aside` does the
-// same has to see it `inline`.
-inline fn DisjointSets.withdraw_from(edit self, node: Size, numbers: [Size]) {
-  proved require node < @keys.size
-  proved require every number in numbers {
-    tree_of(@keys, @forest, @standing, number) == @forest.roots[node]
-  }
+// Something that a withdrawal takes out of the sets.
+type Piece<K: Owned, R: Relation> =
+  | statement(Fact<K, R>?)
+  | anchor(NumberedAnchor<K, R>?)
+  | node(SavedNode<R>)
 
+// Withdraws statements that are all about this tree, and passes each piece that it takes out to
+// `keep`. Every withdrawal goes through here, and only `set_aside` keeps the pieces.
+inline fn DisjointSets.withdraw_from(
+  edit self,
+  tree: Tree,
+  numbers: [Size],
+  keep: fn(take Piece<K, R>),
+) {
+  proved require @forest.has_tree(tree)
+  proved require every number in numbers { tree_of(@keys, @forest, @standing, number) == tree.root }
   claim is_without(@standing, old @standing, numbers)
-  claim every other, former in (old @forest).roots {
-    former == (old @forest).roots[node] or @forest.roots[other] == former
-  }
+  claim every node, root in (old @forest).roots { root == tree.root or @forest.roots[node] == root }
 
-  root = @forest.root(node)
-  strike_out(edit @standing, numbers)
-  @anchors.swap_remove(root)
-  members = @forest.dissolve(node).members
+  strike_out(edit @standing, numbers, fact => keep(:statement(fact)))
+  keep(:anchor(@anchors.swap_remove(tree.root)))
+  @forest.dissolve(tree, saved => keep(:node(saved)))
   rebuild(
     edit @forest,
     edit @anchors,
     edit @mentions,
     @keys,
     @standing,
-    members,
+    tree,
     proof_only(old self),
-    proof_only(root),
     proof_only(numbers),
   )
 }
 
-// What one withdrawal took out of the sets. The relations, keys and values in it were moved and not
-// copied, since any of them may be far larger than all that the withdrawal works with.
-type Withdrawn<K: Owned, R: Relation> {
-  number: Size,
-  fact: Fact<K, R>,
-  root: Size,
-  tree: Tree<R>,
-  anchor: NumberedAnchor<K, R>?,
-  entries: List<Entry>,
-}
-
-// Withdraws a statement that names the key of this node, in a way that `put_back` can undo. It's
-// `inline` for the same proof.
-inline fn DisjointSets.set_aside(edit self, node: Size, number: Size) -> Withdrawn<K, R> {
-  proved require node < @keys.size and names(@standing, number, @keys.key_at(node))
-  claim identical(@standing, (old @standing).with_item_at(number, none))
-  claim result.tells_apart(self, old self)
-
-  root = @forest.root(node)
-  prove tree_of(@keys, @forest, @standing, number) == root
-  fact = @standing[number].take() else never
-  anchor = @anchors.swap_remove(root)
-  tree = @forest.dissolve(node, is_kept: true)
-  entries = @mentions.entries_with(number, tree.members)
-  rebuild(
-    edit @forest,
-    edit @anchors,
-    edit @mentions,
-    @keys,
-    @standing,
-    tree.members,
-    proof_only(old self),
-    proof_only(root),
-    proof_only([number]),
-  )
-  prove every other in 0..@keys.size {
-    (old @mentions).by_node[other].has(number) or @mentions.matches_at(old @mentions, other)
-  } by {
-    prove every named in (old @mentions).by_node[other] {
-      names(old @standing, named, @keys.key_at(other))
-    }
-  }
-
-  prove @mentions.matches_apart_from(old @mentions, number)
-  Withdrawn { number, fact, root, tree, anchor, entries }
-}
-
-// Makes the sets `before` again.
-fn DisjointSets.put_back(
-  edit self,
-  take withdrawn: Withdrawn<K, R>,
-  before: ProofOnly<DisjointSets<K, R>>,
+fn strike_out<K: Owned, R: Relation>(
+  edit facts: List<Fact<K, R>?>,
+  numbers: [Size],
+  keep: fn(take Fact<K, R>?),
 ) {
-  proved require withdrawn.tells_apart(self, before)
-  claim @is_just_as(before)
+  proved require every number in numbers { number < facts.size }
+  claim is_without(facts, old facts, numbers)
 
-  Withdrawn { number, fact, root, tree, anchor, entries } = take withdrawn
-  @standing[number] = fact
-  prove identical(@standing, before.standing)
-  drop_anchors(edit @anchors, tree.members)
-  if take anchor is some(kept) { @anchors[root] = kept }
-  prove every node: Size { identical(@anchors.get(node), before.anchors.get(node)) }
-  prove are_standing(before.keys, before.forest, before.standing, @anchors)
-  @mentions.put_back(entries, proof_only(before.mentions), proof_only(number))
-  @forest.put_back(tree, proof_only(before.forest), proof_only(root))
+  for done, number in numbers {
+    invariant is_without(facts, old facts, numbers[..done])
+
+    keep(facts[number].take())
+  }
 }
 
-// Puts the group of `root` in the sets `before` together again, once its tree has been dissolved,
-// its anchor dropped, and some of its statements struck out.
+// Puts a group of the sets `before` together again, once its tree has been dissolved, its
+// anchor dropped, and some of its statements struck out.
 fn rebuild<K: Key + Owned + Copy, R: Relation>(
   edit forest: Forest<R>,
   edit anchors: Map<Size, NumberedAnchor<K, R>>,
   edit mentions: Mentions,
   keys: Set<K>,
   facts: [Fact<K, R>?],
-  members: [Size],
+  tree: Tree,
   before: ProofOnly<DisjointSets<K, R>>,
-  root: ProofOnly<Size>,
   withdrawn: ProofOnly<List<Size>>,
 ) {
   spec whole = before.forest
+  spec root = tree.root
   proved require identical(keys, before.keys) and identical(mentions, before.mentions)
   proved require is_without(facts, before.standing, withdrawn)
   proved require every number in withdrawn { tree_of(keys, whole, before.standing, number) == root }
-  proved require every node: Size { members.has(node) == (whole.roots.get(node) == root) }
-  proved require forest.roots.size == keys.size and forest.is_part_of(whole)
+  proved require whole.has_tree(tree)
+    and forest.roots.size == keys.size
+    and forest.is_part_of(whole)
   proved require every node, former in whole.roots {
     if former == root {
       forest.newest[node] == -1 and forest.cause(node) is none
@@ -154,7 +108,7 @@ fn rebuild<K: Key + Owned + Copy, R: Relation>(
   }
 
   claim every node: Size {
-    members.has(node) or identical(anchors.get(node), (old anchors).get(node))
+    tree.members.has(node) or identical(anchors.get(node), (old anchors).get(node))
   }
 
   claim every node, numbers in before.mentions.by_node {
@@ -163,13 +117,15 @@ fn rebuild<K: Key + Owned + Copy, R: Relation>(
     }
   }
 
+  members = tree.members
   prove reflects_all(keys, whole, facts)
+  proof before.only_members_are_named(facts, withdrawn, tree)
   mentions.forget_withdrawn(members, keys, facts, proof_only(before.standing))
   remaining = mentions.of_any(members)
   proof finds_whole_tree(keys, whole, facts, mentions, root, members, remaining)
 
   proof before.other_links_stand(facts, withdrawn, root)
-  restore_links(edit forest, keys, facts, remaining, proof_only(whole), root)
+  restore_links(edit forest, keys, facts, remaining, proof_only(whole), proof_only(root))
 
   proof before.other_anchors_stand(forest, facts, anchors, withdrawn, remaining, root)
   restore_anchors(edit anchors, keys, forest, facts, remaining)
@@ -177,42 +133,6 @@ fn rebuild<K: Key + Owned + Copy, R: Relation>(
   proof forest.roots_stay_inside(whole)
   prove every node, kept in anchors {
     if remaining.has(kept.number) { members.has(node) }
-  }
-}
-
-fn drop_anchors<K: Owned, R: Relation>(
-  edit anchors: Map<Size, NumberedAnchor<K, R>>,
-  nodes: [Size],
-) {
-  claim every node: Size {
-    if nodes.has(node) {
-      not anchors.has(node)
-    } else {
-      identical(anchors.get(node), (old anchors).get(node))
-    }
-  }
-
-  for done, dropped in nodes {
-    invariant every node: Size {
-      if nodes[..done].has(node) {
-        not anchors.has(node)
-      } else {
-        identical(anchors.get(node), (old anchors).get(node))
-      }
-    }
-
-    _ = anchors.swap_remove(dropped)
-  }
-}
-
-fn strike_out<K: Owned, R: Relation>(edit facts: List<Fact<K, R>?>, numbers: [Size]) {
-  proved require every number in numbers { number < facts.size }
-  claim is_without(facts, old facts, numbers)
-
-  for done, number in numbers {
-    invariant is_without(facts, old facts, numbers[..done])
-
-    facts[number] = none
   }
 }
 

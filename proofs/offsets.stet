@@ -383,20 +383,16 @@ internal fn DisjointSets.after_replacing(
 ) -> DisjointSets<K, R>? {
   claim if @after_two_calls(number, fact) returns by_hand { identical(result, by_hand) }
 
-  // Setting a statement aside leaves the same sets as withdrawing it.
-  prove if fact_at(@standing, number) is some(former)
-      and @keys.position(former.first_key()) is some(node)
-      and @after_withdrawing(node, number) returns withdrawn
-      and @after_setting_aside(node, number) returns set_aside {
-    identical(withdrawn, set_aside)
-  }
+  // A step of the proof: keeping what a withdrawal takes out makes no difference to the sets.
+  var dropping = self, keeping = self
+  dropping.withdraw(number) catch _ {}
+  _ = keeping.set_aside(number) catch _ {}
+  prove identical(dropping, keeping)
 
   var sets = self
   _ = sets.replace(number, fact) catch _ { return none }
   sets
 }
-
-// The rest are only for that claim, whose proof has to see them `inline`.
 
 // The sets that withdrawing and then stating would leave, or none if either would fail.
 inline fn DisjointSets.after_two_calls(self, number: Int, fact: Fact<K, R>) -> DisjointSets<K, R>? {
@@ -409,21 +405,5 @@ inline fn DisjointSets.after_two_calls(self, number: Int, fact: Fact<K, R>) -> D
     return none
   }
 
-  sets
-}
-
-inline fn DisjointSets.after_withdrawing(self, node: Size, number: Size) -> DisjointSets<K, R> {
-  proved require node < @keys.size and names(@standing, number, @keys.key_at(node))
-
-  var sets = self
-  sets.withdraw_from(node, [number])
-  sets
-}
-
-inline fn DisjointSets.after_setting_aside(self, node: Size, number: Size) -> DisjointSets<K, R> {
-  proved require node < @keys.size and names(@standing, number, @keys.key_at(node))
-
-  var sets = self
-  _ = sets.set_aside(node, number)
   sets
 }

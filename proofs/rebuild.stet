@@ -60,23 +60,21 @@ spec fn lacks_just<K: Key + Owned, R: Relation>(
 }
 
 // Whether `sets` differ from `before` only by this withdrawal, and it has all that they lack.
-spec fn Withdrawn.tells_apart<K: Key + Owned + Copy, R: Relation>(
+spec fn Undo.tells_apart<K: Key + Owned + Copy, R: Relation>(
   self,
   sets: DisjointSets<K, R>,
   before: DisjointSets<K, R>,
 ) -> Bool {
   identical(sets.keys, before.keys)
     and is_without(sets.standing, before.standing, [@number])
-    and identical(fact_at(before.standing, @number), some(@fact))
-    and before.forest.roots.get(@root) == @root
-    and (every node: Size {
-      @tree.members.has(node) == (before.forest.roots.get(node) == @root)
-    })
-    and @tree.is_from(before.forest)
-    and sets.forest.matches_outside(before.forest, @root)
+    and @number < before.standing.size
+    and identical(@fact, before.standing[@number])
+    and before.forest.has_tree(@tree)
+    and before.forest.is_saved_in(@tree.members, @nodes)
+    and sets.forest.matches_outside(before.forest, @tree.root)
     and before.mentions.are_entries_with(@number, @entries)
     and sets.mentions.matches_apart_from(before.mentions, @number)
-    and identical(@anchor, before.anchors.get(@root))
+    and identical(@anchor, before.anchors.get(@tree.root))
     and every node: Size {
       @tree.members.has(node) or identical(sets.anchors.get(node), before.anchors.get(node))
     }
@@ -135,6 +133,27 @@ proof fn finds_whole_tree<K: Key + Owned, R: Relation>(
   } by {
     if facts[number] is some(fact) and keys.position(fact.first_key()) is some(node) {
       prove mentions.by_node[node].has(number)
+    }
+  }
+}
+
+// The statements that are withdrawn from a tree name only its members.
+proof fn DisjointSets.only_members_are_named(
+  self,
+  facts: [Fact<K, R>?],
+  withdrawn: [Size],
+  tree: Tree,
+) {
+  require is_without(facts, @standing, withdrawn) and @forest.has_tree(tree)
+  require every number in withdrawn { tree_of(@keys, @forest, @standing, number) == tree.root }
+  claim every node in 0..@keys.size {
+    every number, fact in facts {
+      if fact is none and names(@standing, number, @keys.key_at(node)) { tree.members.has(node) }
+    }
+  } by {
+    if fact is none and names(@standing, number, @keys.key_at(node)) {
+      prove tree_of(@keys, @forest, @standing, number) == tree.root
+      prove @forest.roots[node] == tree.root
     }
   }
 }
