@@ -205,6 +205,20 @@ pub spec fn Mentions.is_after(
   }
 }
 
+// Whether these are the nodes of the statement's first and last keys.
+pub spec fn has_nodes<K: Key + Owned, R: Relation>(
+  keys: Set<K>,
+  fact: Fact<K, R>,
+  start: Size,
+  end: Size,
+) -> Bool {
+  match fact {
+    :relation(statement) =>
+      keys.position(statement.from) == start and keys.position(statement.to) == end
+    :anchor(anchor) => keys.position(anchor.key) == start and end == start
+  }
+}
+
 pub proof fn Mentions.keeps_up_with<K: Key + Owned, R: Relation>(
   self,
   before: Mentions,
@@ -218,12 +232,7 @@ pub proof fn Mentions.keeps_up_with<K: Key + Owned, R: Relation>(
   require before.describes(keys, facts)
     and number == facts.size
     and @is_after(before, number, start, end)
-  require match fact {
-    :relation(statement) =>
-      keys.position(statement.from) == start and keys.position(statement.to) == end
-    :anchor(anchor) => keys.position(anchor.key) == start and end == start
-  }
-
+  require has_nodes(keys, fact, start, end)
   claim @by_node.size == keys.size and @describes(keys, facts + [some(fact)])
 }
 

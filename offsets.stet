@@ -12,7 +12,7 @@ import ./laws { adds_up }
 import ./meaning {
   composed, fact_at, is_named, is_without, names, stands, proves_relation, proves_value, refutes,
 }
-import ./mentions { Entry, Mentions, is_increasing }
+import ./mentions { Entry, Mentions, has_nodes, is_increasing }
 import ./relation { Relation, is_lawful }
 import ./relations/offset
 import ./relations/parity
@@ -103,69 +103,70 @@ pub fn DisjointSets.relate(edit self, from: read K, to: read K, relation: R) -> 
 
   (start, end) = (@add_key(from), @add_key(to))
   @accept(stated, start, end)
-  @statement_count - 1
 }
 
-// Records a statement that contradicts nothing. `start` and `end` are the nodes of its keys.
-// Without `inline`, `stet prove` reports a gap of its own here.
-inline fn DisjointSets.accept(edit self, take statement: Statement<K, R>, start: Size, end: Size) {
+// Accepts a relation that contradicts nothing, and returns its number. `start` and `end` are the
+// nodes of its keys.
+inline fn DisjointSets.accept(
+  edit self,
+  take statement: Statement<K, R>,
+  start: Size,
+  end: Size,
+) -> Size {
   proved require @keys.position(statement.from) == start and @keys.position(statement.to) == end
   proved require @allows(statement)
+  claim result == old @standing.size
   claim identical(@standing, old @standing + [:relation(old statement)])
 
+  spec before = self
   (start_root, end_root) = (@forest.root(start), @forest.root(end))
   if start_root != end_root {
-    spec (forest, anchors) = (@forest, @anchors)
     root = @forest.join(@statement_count, Statement<Size, R> {
       from: start,
       to: end,
       relation: statement.relation,
     })
 
-    prove every fact in @standing {
-      if fact is some(:relation(earlier)) { reflects(@keys, @forest, earlier) }
-    } by {
-      if fact is some(:relation(earlier)) { still_reflects(@keys, forest, @forest, earlier) }
-    }
-
-    prove every from_value: R.Value {
-      every to_value: R.Value {
-        if is_lawful<R>() and (old self).fits(statement, from_value, to_value) {
-          agree(@keys, @forest, anchors[start_root], anchors[end_root])
-        }
-      }
-    } by {
-      (old self).anchors_meet(@forest, statement, start, end, from_value, to_value)
-    }
-
-    prove if anchors.has(start_root) and anchors.has(end_root) {
-      agree(@keys, @forest, anchors[start_root], anchors[end_root])
-    }
-
-    merge_anchors(edit @anchors, root, if root == start_root { end_root } else { start_root })
-    prove are_standing(@keys, @forest, @standing, @anchors)
-    prove every key: K {
-      every value: R.Value {
-        if gives(@keys, forest, anchors, key, value) { gives(@keys, @forest, @anchors, key, value) }
-      }
-    } by {
-      keeps_value(@keys, forest, @forest, anchors, @anchors, key, value)
-    }
+    former_root = if root == start_root { end_root } else { start_root }
+    merge_anchors(edit @anchors, root, former_root)
+    proof before.join_keeps_answers(@forest, @anchors, statement, start, end, root, former_root)
   }
 
-  proof @mentions.are_given_out(@keys, @standing)
-  @mentions.add(@statement_count, start, end)
-  proof @mentions.keeps_up_with(
-    old @mentions,
-    @keys,
-    @standing,
+  record(
+    edit @standing,
+    edit @statement_count,
+    edit @mentions,
     :relation(statement),
-    @statement_count,
     start,
     end,
+    proof_only(@keys),
   )
-  count_statement(edit @statement_count)
-  @standing.push(:relation(statement))
+}
+
+// Gives an accepted statement the next number, and returns that. `start` and `end` are the nodes of
+// its keys, which for an anchor are the same.
+fn record<K: Key + Owned, R: Relation>(
+  edit standing: List<Fact<K, R>?>,
+  edit count: Size,
+  edit mentions: Mentions,
+  take fact: Fact<K, R>,
+  start: Size,
+  end: Size,
+  keys: ProofOnly<Set<K>>,
+) -> Size {
+  proved require count == standing.size and mentions.describes(keys, standing)
+  proved require has_nodes(keys, fact, start, end)
+  claim result == old count and count == old count + 1
+  claim identical(standing, old standing + [some(old fact)])
+  claim mentions.by_node.size == keys.size and mentions.describes(keys, standing)
+
+  number = count
+  proof mentions.are_given_out(keys, standing)
+  mentions.add(number, start, end)
+  proof mentions.keeps_up_with(old mentions, keys, standing, fact, number, start, end)
+  count_statement(edit count)
+  standing.push(fact)
+  number
 }
 
 // This overflows after 2^56 statements.
@@ -182,16 +183,7 @@ fn merge_anchors<K: Owned, R: Relation>(
   former_root: Size,
 ) {
   require root != former_root
-  claim every other: Size {
-    other == root or other == former_root or identical(anchors.get(other), (old anchors).get(other))
-  }
-
-  claim not anchors.has(former_root)
-  claim anchors.has(root) == ((old anchors).has(root) or (old anchors).has(former_root))
-  claim identical(anchors.get(root), (old anchors).get(root))
-    or identical(anchors.get(root), (old anchors).get(former_root))
-  claim if (old anchors).get(root) is some(former) { anchors[root].number <= former.number }
-  claim if (old anchors).get(former_root) is some(former) { anchors[root].number <= former.number }
+  claim are_merged(anchors, old anchors, root, former_root)
 
   moving = anchors.swap_remove(former_root) else return
   if anchors.get(root) is some(kept) and kept.number < moving.number { return }
@@ -247,17 +239,21 @@ pub fn DisjointSets.anchor(edit self, key: read K, value: R.Value) -> ignorable 
     if known != value { fail :value_differs(anchor, @explain_value(key) else never) }
   }
 
-  number = @statement_count
   node = @add_key(key)
   root = @forest.root(node)
-  if not @anchors.has(root) { @anchors[root] = NumberedAnchor { number, anchor } }
-  spec mentions = @mentions
-  proof mentions.are_given_out(@keys, @standing)
-  @mentions.add(number, node, node)
-  proof @mentions.keeps_up_with(mentions, @keys, @standing, :anchor(anchor), number, node, node)
-  count_statement(edit @statement_count)
-  @standing.push(:anchor(anchor))
-  number
+  if not @anchors.has(root) {
+    @anchors[root] = NumberedAnchor { number: @statement_count, anchor }
+  }
+
+  record(
+    edit @standing,
+    edit @statement_count,
+    edit @mentions,
+    :anchor(anchor),
+    node,
+    node,
+    proof_only(@keys),
+  )
 }
 
 // Takes back the relation or anchor that has this number. The sets are then as if it had never been

@@ -338,6 +338,92 @@ proof fn keeps_value<K: Key + Owned, R: Relation>(
   }
 }
 
+// Whether `root` has the earlier of the anchors that it and `former_root` had, if they had any,
+// `former_root` has none, and the others are as they were.
+spec fn are_merged<K: Owned, R: Relation>(
+  anchors: Map<Size, NumberedAnchor<K, R>>,
+  before: Map<Size, NumberedAnchor<K, R>>,
+  root: Size,
+  former_root: Size,
+) -> Bool {
+  (every other: Size {
+    other == root or other == former_root or identical(anchors.get(other), before.get(other))
+  })
+    and not anchors.has(former_root)
+    and anchors.has(root) == (before.has(root) or before.has(former_root))
+    and (identical(anchors.get(root), before.get(root))
+      or identical(anchors.get(root), before.get(former_root)))
+    and (if before.get(root) is some(former) { anchors[root].number <= former.number })
+    and if before.get(former_root) is some(former) { anchors[root].number <= former.number }
+}
+
+// Joining two groups by a statement that they allow, and merging their anchors, keeps every
+// relation and value.
+proof fn DisjointSets.join_keeps_answers(
+  self,
+  joined: Forest<R>,
+  merged: Map<Size, NumberedAnchor<K, R>>,
+  statement: Statement<K, R>,
+  start: Size,
+  end: Size,
+  root: Size,
+  former_root: Size,
+) {
+  require @keys.position(statement.from) == start and @keys.position(statement.to) == end
+
+  spec start_root = @forest.roots[start]
+  spec end_root = @forest.roots[end]
+
+  require @allows(statement) and root != former_root
+  require (root == start_root and former_root == end_root)
+    or (root == end_root and former_root == start_root)
+  require joined.roots.size == @keys.size and every node, other in @forest.roots {
+    joined.roots[node] == if other == former_root { root } else { other }
+  }
+
+  require joined.keeps_relations_of(@forest) and joined.keeps_values_of(@forest)
+  require joined.implies(start, end, ideal(statement.relation))
+  require are_merged(merged, @anchors, root, former_root)
+
+  claim reflects_all(@keys, joined, @standing)
+  claim are_standing(@keys, joined, @standing, merged)
+  claim are_earliest(@keys, joined, @standing, merged)
+  claim every key: K {
+    every value: R.Value {
+      if @has_value(key, value) { gives(@keys, joined, merged, key, value) }
+    }
+  }
+
+  prove every fact in @standing {
+    if fact is some(:relation(earlier)) { reflects(@keys, joined, earlier) }
+  } by {
+    if fact is some(:relation(earlier)) { still_reflects(@keys, @forest, joined, earlier) }
+  }
+
+  prove every from_value: R.Value {
+    every to_value: R.Value {
+      if is_lawful<R>() and @fits(statement, from_value, to_value) {
+        agree(@keys, joined, @anchors[start_root], @anchors[end_root])
+      }
+    }
+  } by {
+    @anchors_meet(joined, statement, start, end, from_value, to_value)
+  }
+
+  prove if @anchors.has(start_root) and @anchors.has(end_root) {
+    agree(@keys, joined, @anchors[start_root], @anchors[end_root])
+  }
+
+  prove are_standing(@keys, joined, @standing, merged)
+  prove every key: K {
+    every value: R.Value {
+      if @has_value(key, value) { gives(@keys, joined, merged, key, value) }
+    }
+  } by {
+    keeps_value(@keys, @forest, joined, @anchors, merged, key, value)
+  }
+}
+
 // Whether each statement that stands here does in the other sets too, under the same number.
 internal spec fn DisjointSets.stands_in(self, other: DisjointSets<K, R>) -> Bool {
   every number, fact in @standing {
