@@ -1,13 +1,27 @@
 // What it takes for evidence to be right. The package's claims are written in these terms, which
 // know only the list of standing statements, and nothing of how the sets work.
 
-import ./evidence { Anchor, Chain, Contradiction, Derivation, Fact, Step, ideal_of, leads }
+import ./evidence {
+  Anchor, Chain, Contradiction, Derivation, Fact, Step, WithdrawalError, ideal_of, leads,
+}
 import ./ideal { Ideal, ideal, takes }
 import ./relation { Relation }
 
 // The statement that stands under this number, if one does.
 pub spec fn fact_at<K: Owned, R: Relation>(facts: [Fact<K, R>?], number: Int) -> Fact<K, R>? {
   if 0 <= number < facts.size { facts[number] } else { none }
+}
+
+// Whether the error names this number, under which nothing stands, and gives the right reason.
+pub spec fn is_error_for<K: Owned, R: Relation>(
+  facts: [Fact<K, R>?],
+  error: WithdrawalError,
+  number: Int,
+) -> Bool {
+  match error {
+    :already_withdrawn(named) => named == number and 0 <= number < facts.size
+    :not_given_out(named) => named == number and not 0 <= number < facts.size
+  }
 }
 
 // Whether the statements with these numbers have been withdrawn, and nothing else has changed.

@@ -10,7 +10,8 @@ import ./forest { Forest, SavedNode, Tree }
 import ./ideal { Ideal, ideal, ideal_value, takes }
 import ./laws { adds_up }
 import ./meaning {
-  composed, fact_at, is_named, is_without, names, stands, proves_relation, proves_value, refutes,
+  composed, fact_at, is_error_for, is_named, is_without, names, stands, proves_relation,
+  proves_value, refutes,
 }
 import ./mentions { Entry, Mentions, has_nodes, is_increasing }
 import ./relation { Relation, is_lawful }
@@ -266,14 +267,7 @@ pub fn DisjointSets.withdraw(edit self, number: Int) fails WithdrawalError {
   }
 
   claim if fails { identical(self, old self) }
-  claim if fails error {
-    error
-      == if 0 <= number < @statement_count {
-        :already_withdrawn(number)
-      } else {
-        :not_given_out(number)
-      }
-  }
+  claim if fails error { is_error_for(old @standing, error, number) }
 
   _unused: ProofOnly<Bool> = proof_only(true)  // See `replace`.
   @withdraw_from(@forest.tree(@first_node(number)), [number], _ => {})
@@ -289,12 +283,7 @@ pub fn DisjointSets.withdraw_all(edit self, numbers: [Int]) fails WithdrawalErro
   claim if fails { identical(self, old self) }
   claim if fails error {
     numbers.first_where(number => fact_at(facts, number) is none) is some(first)
-      and error
-        == if 0 <= first < @statement_count {
-          :already_withdrawn(first)
-        } else {
-          :not_given_out(first)
-        }
+      and is_error_for(facts, error, first)
   }
 
   spec whole = @forest
@@ -367,25 +356,11 @@ pub fn DisjointSets.replace(edit self, number: Int, fact: Fact<K, R>) -> ignorab
   claim if fails { @is_just_as(old self) }
   claim (fails WithdrawalError) == (fact_at(old @standing, number) is none)
   claim if fails WithdrawalError(error) {
-    identical(self, old self)
-      and error
-        == if 0 <= number < @statement_count {
-          :already_withdrawn(number)
-        } else {
-          :not_given_out(number)
-        }
+    identical(self, old self) and is_error_for(old @standing, error, number)
   }
 
-  claim if fails :relation_differs(stated, known) and is_lawful<R>() {
-    refutes(others, :relation_differs(stated, known), fact)
-  }
-
-  claim if fails :anchors_disagree(stated, from, to) and is_lawful<R>() {
-    refutes(others, :anchors_disagree(stated, from, to), fact)
-  }
-
-  claim if fails :value_differs(stated, known) and is_lawful<R>() {
-    refutes(others, :value_differs(stated, known), fact)
+  claim if fails evidence.Contradiction(refusal) and is_lawful<R>() {
+    refutes(others, refusal, fact)
   }
 
   undo = @set_aside(number)
