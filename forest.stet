@@ -391,7 +391,7 @@ internal fn Forest.put_back(
 }
 
 // Takes a statement again after its tree in `whole` was dissolved. It only makes a link if its
-// nodes are still apart. Without `inline`, `stet prove` reports a gap of its own here.
+// nodes are still apart. `inline` is a workaround (AGENTS.md).
 internal inline fn Forest.rejoin(
   edit self,
   number: Size,

@@ -98,46 +98,25 @@ pub fn DisjointSets.relate(edit self, from: read K, to: read K, relation: R) -> 
     refutes(@standing, contradiction, :relation(statement))
   }
 
-  _unused: ProofOnly<Bool> = proof_only(true)  // See `replace`.
   stated = Statement<K, R> { from, to, relation }
   if @contradiction_of(stated) is some(contradiction) { fail contradiction }
 
   (start, end) = (@add_key(from), @add_key(to))
-  @accept(stated, start, end)
-}
-
-// Accepts a relation that contradicts nothing, and returns its number. `start` and `end` are the
-// nodes of its keys.
-inline fn DisjointSets.accept(
-  edit self,
-  take statement: Statement<K, R>,
-  start: Size,
-  end: Size,
-) -> Size {
-  proved require @keys.position(statement.from) == start and @keys.position(statement.to) == end
-  proved require @allows(statement)
-  claim result == old @standing.size
-  claim identical(@standing, old @standing + [:relation(old statement)])
-
   spec before = self
+  proof before.still_allows(old self, stated)
   (start_root, end_root) = (@forest.root(start), @forest.root(end))
   if start_root != end_root {
-    root = @forest.join(@statement_count, Statement<Size, R> {
-      from: start,
-      to: end,
-      relation: statement.relation,
-    })
-
+    root = @forest.join(@statement_count, Statement<Size, R> { from: start, to: end, relation })
     former_root = if root == start_root { end_root } else { start_root }
     merge_anchors(edit @anchors, root, former_root)
-    proof before.join_keeps_answers(@forest, @anchors, statement, start, end, root, former_root)
+    proof before.join_keeps_answers(@forest, @anchors, stated, start, end, root, former_root)
   }
 
   record(
     edit @standing,
     edit @statement_count,
     edit @mentions,
-    :relation(statement),
+    :relation(stated),
     start,
     end,
     proof_only(@keys),
@@ -233,7 +212,6 @@ pub fn DisjointSets.anchor(edit self, key: read K, value: R.Value) -> ignorable 
     refutes(@standing, contradiction, :anchor(stated))
   }
 
-  _unused: ProofOnly<Bool> = proof_only(true)  // See `replace`.
   anchor = Anchor<K, R> { key, value }
   if @value(key) is some(known) {
     proof laws.same_values<R>(known, value)
@@ -269,7 +247,7 @@ pub fn DisjointSets.withdraw(edit self, number: Int) fails WithdrawalError {
   claim if fails { identical(self, old self) }
   claim if fails error { is_error_for(old @standing, error, number) }
 
-  _unused: ProofOnly<Bool> = proof_only(true)  // See `replace`.
+  _unused: ProofOnly<Bool> = proof_only(true)  // A workaround (AGENTS.md).
   @withdraw_from(@forest.tree(@first_node(number)), [number], _ => {})
 }
 
@@ -341,9 +319,6 @@ pub fn DisjointSets.clear(edit self, key: read K) -> ignorable List<Size> {
 
 // Withdraws the statement that has this number, states `fact`, and returns its new number. If no
 // such statement stands, or `fact` contradicts the others that do, it fails and changes nothing.
-//
-// `withdraw`, `relate` and `anchor` each make a proof-only value that nothing reads. Without one,
-// `stet prove` reports a gap of its own where they're called here or in `after_two_calls`.
 pub fn DisjointSets.replace(edit self, number: Int, fact: Fact<K, R>) -> ignorable Size
     fails WithdrawalError | Contradiction<K, R> {
   spec others = (old @standing).with_item_at(number, none)
@@ -376,6 +351,7 @@ pub fn DisjointSets.replace(edit self, number: Int, fact: Fact<K, R>) -> ignorab
 // The node of the first key that this statement names. It fails if no such statement stands.
 fn DisjointSets.first_node(self, number: Int) -> Size fails WithdrawalError {
   claim succeeds == (fact_at(@standing, number) is not none)
+  claim if fails error { is_error_for(@standing, error, number) }
   claim if succeeds {
     names(@standing, number, @keys.key_at(result))
       and tree_of(@keys, @forest, @standing, number) == @forest.roots[result]
@@ -388,8 +364,7 @@ fn DisjointSets.first_node(self, number: Int) -> Size fails WithdrawalError {
   }
 }
 
-// Returns the key's node, which is made if the key is new. Without `inline`, `stet prove` reports a
-// gap of its own here.
+// Returns the key's node, which is made if the key is new. `inline` is a workaround (AGENTS.md).
 inline fn DisjointSets.add_key(edit self, key: read K) -> Size {
   claim @keys.position(key) == result
   claim every other: K { @keys.has(other) == ((old @keys).has(other) or other == key) }
@@ -398,17 +373,7 @@ inline fn DisjointSets.add_key(edit self, key: read K) -> Size {
     if (old @keys).position(other) is some(node) { @keys.position(other) == node }
   }
 
-  claim every other: K { identical(@to_root(other), (old self).to_root(other)) }
-  claim every a: K {
-    every b: K { @connects(a, b) == (old self).connects(a, b) }
-  }
-
-  claim every other: K { @is_anchored(other) == (old self).is_anchored(other) }
-  claim every other: K {
-    every value: R.Value {
-      if (old self).has_value(other, value) { @has_value(other, value) }
-    }
-  }
+  claim @answers_like(old self)
 
   if @keys.position(key) is some(node) { return node }
   @keys.add(key)

@@ -14,12 +14,7 @@ type Piece<K: Owned, R: Relation> =
 
 // Withdraws statements that are all about this tree, and passes each piece that it takes out to
 // `keep`. Every withdrawal goes through here, and only `set_aside` keeps the pieces.
-inline fn DisjointSets.withdraw_from(
-  edit self,
-  tree: Tree,
-  numbers: [Size],
-  keep: fn(take Piece<K, R>),
-) {
+fn DisjointSets.withdraw_from(edit self, tree: Tree, numbers: [Size], keep: fn(take Piece<K, R>)) {
   proved require @forest.has_tree(tree)
   proved require every number in numbers { tree_of(@keys, @forest, @standing, number) == tree.root }
   claim is_without(@standing, old @standing, numbers)
@@ -137,7 +132,7 @@ fn rebuild<K: Key + Owned + Copy, R: Relation>(
 }
 
 // Joins a dissolved tree again, by the relations among these statements. It was the tree of `root`
-// in `whole`. Without `inline`, `stet prove` reports a gap of its own here.
+// in `whole`. `inline` is a workaround (AGENTS.md).
 inline fn restore_links<K: Key + Owned, R: Relation>(
   edit forest: Forest<R>,
   keys: Set<K>,

@@ -21,9 +21,11 @@ fn DisjointSets.set_aside(edit self, number: Int) -> Undo<K, R> fails Withdrawal
       and result.tells_apart(self, old self)
   }
 
-  claim if fails { identical(self, old self) }
+  claim if fails error {
+    identical(self, old self) and is_error_for(old @standing, error, number)
+  }
 
-  _unused: ProofOnly<Bool> = proof_only(true)  // See `replace`.
+  _unused: ProofOnly<Bool> = proof_only(true)  // A workaround (AGENTS.md).
   tree = @forest.tree(@first_node(number))
   entries = @mentions.entries_with(number, tree.members)
   var fact: Fact<K, R>? = none, anchor: NumberedAnchor<K, R>? = none, nodes = List<SavedNode<R>>()

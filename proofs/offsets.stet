@@ -266,6 +266,31 @@ spec fn DisjointSets.allows(self, statement: Statement<K, R>) -> Bool {
   }
 }
 
+// Whether the sets relate and anchor every key as the others do, though they may have more keys.
+spec fn DisjointSets.answers_like(self, other: DisjointSets<K, R>) -> Bool {
+  (every key: K { identical(@to_root(key), other.to_root(key)) })
+    and (every a: K {
+      every b: K { @connects(a, b) == other.connects(a, b) }
+    })
+    and (every key: K { @is_anchored(key) == other.is_anchored(key) })
+    and every key: K {
+      every value: R.Value {
+        if other.has_value(key, value) { @has_value(key, value) }
+      }
+    }
+}
+
+proof fn DisjointSets.still_allows(self, before: DisjointSets<K, R>, statement: Statement<K, R>) {
+  require @answers_like(before) and before.allows(statement)
+  claim @allows(statement)
+
+  prove every from_value: R.Value {
+    every to_value: R.Value {
+      if before.fits(statement, from_value, to_value) { @fits(statement, from_value, to_value) }
+    }
+  }
+}
+
 spec fn agree<K: Key + Owned, R: Relation>(
   keys: Set<K>,
   forest: Forest<R>,
@@ -480,7 +505,8 @@ internal fn DisjointSets.after_replacing(
   sets
 }
 
-// The sets that withdrawing and then stating would leave, or none if either would fail.
+// The sets that withdrawing and then stating would leave, or none if either would fail. `inline` is
+// a workaround (AGENTS.md).
 inline fn DisjointSets.after_two_calls(self, number: Int, fact: Fact<K, R>) -> DisjointSets<K, R>? {
   var sets = self
   sets.withdraw(number) catch _ { return none }
