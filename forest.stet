@@ -74,7 +74,7 @@ pub fn Forest.new() -> Forest<R> {
     newest: proof_only([]),
     roots: proof_only([]),
     to_roots: proof_only([]),
-    rings: proof_only(Rings { places: [] }),
+    rings: proof_only(Rings { positions: [] }),
     history: proof_only(History { times: [] }),
   }
 }
@@ -145,7 +145,13 @@ pub fn Forest.members(self, node: Size) -> List<Size> {
   prove every other, root in @roots {
     if root == @roots[node] { members.has(other) }
   } by {
-    @rings.tells_apart(@next, @roots, node, other, members[@rings.distance(@roots, node, other)])
+    @rings.distances_differ(
+      @next,
+      @roots,
+      node,
+      other,
+      members[@rings.distance(@roots, node, other)],
+    )
   }
 
   // No two are at the same distance, so sorting leaves no ties.

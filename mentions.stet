@@ -8,21 +8,27 @@ pub type Mentions {
   // For each key's node, the numbers of those statements, lowest first. A key keeps its node when
   // it has none left.
   pub readonly by_node: List<List<Size>>,
-  // Where the first of them names the key, counting two places for each statement. It's kept so
-  // that putting keys in order doesn't have to read any statements.
-  first_places: List<Int>,
+  // The `rank` of each key's first mention. It's kept so that putting keys in order doesn't have to
+  // read any statements.
+  first_ranks: List<Int>,
 }
-  claim @first_places.size == @by_node.size
+  claim @first_ranks.size == @by_node.size
   claim every numbers in @by_node { is_increasing(numbers) }
 
 // What's noted of one node.
-pub type Entry { node: Size, numbers: List<Size>, first_place: Int }
+pub type Entry { node: Size, numbers: List<Size>, first_rank: Int }
 
-pub fn Mentions.new() -> Mentions { Mentions { by_node: [], first_places: [] } }
+// Orders the mentions of keys by their statements' numbers, with a relation's `from` before its
+// `to`. It's a single Int, since those sort fastest.
+fn rank(number: Size, is_first_key: Bool) -> Int {
+  2 * number + if is_first_key { 0 } else { 1 }
+}
+
+pub fn Mentions.new() -> Mentions { Mentions { by_node: [], first_ranks: [] } }
 
 pub fn Mentions.add_node(edit self) {
   @by_node.push([])
-  @first_places.push(0)
+  @first_ranks.push(0)
 }
 
 // Notes the newest statement under its two nodes, or just once if they're the same.
@@ -32,13 +38,13 @@ internal fn Mentions.add(edit self, number: Size, start: Size, end: Size) {
     every earlier in numbers { earlier < number }
   }
 
-  claim @is_after(old self, number, start, end)
+  claim @has_gained(old self, number, start, end)
 
-  if @by_node[start].is_empty() { @first_places[start] = 2 * number }
+  if @by_node[start].is_empty() { @first_ranks[start] = rank(number, is_first_key: true) }
   @by_node[start].push(number)
   if end == start { return }
 
-  if @by_node[end].is_empty() { @first_places[end] = 2 * number + 1 }
+  if @by_node[end].is_empty() { @first_ranks[end] = rank(number, is_first_key: false) }
   @by_node[end].push(number)
 }
 
@@ -55,7 +61,7 @@ internal fn Mentions.entries_with(self, number: Size, nodes: [Size]) -> List<Ent
   var entries = List<Entry>()
   for node in nodes {
     if not @by_node[node].has(number) { continue }
-    entries.push(Entry { node, numbers: @by_node[node], first_place: @first_places[node] })
+    entries.push(Entry { node, numbers: @by_node[node], first_rank: @first_ranks[node] })
   }
 
   entries
@@ -73,7 +79,7 @@ internal fn Mentions.put_back(
 
   for entry in entries {
     @by_node[entry.node] = entry.numbers
-    @first_places[entry.node] = entry.first_place
+    @first_ranks[entry.node] = entry.first_rank
   }
 }
 
@@ -108,7 +114,7 @@ internal fn Mentions.forget_withdrawn<K: Key + Owned, R: Relation>(
       }
     }
 
-    invariant @by_node.size == keys.size and @first_places.size == keys.size
+    invariant @by_node.size == keys.size and @first_ranks.size == keys.size
     invariant every numbers in @by_node { is_increasing(numbers) }
     invariant every other, numbers in @by_node {
       lists(numbers, facts, keys.key_at(other))
@@ -120,7 +126,7 @@ internal fn Mentions.forget_withdrawn<K: Key + Owned, R: Relation>(
     prove lists(@by_node[node], facts, keys.key_at(node)) and is_increasing(@by_node[node])
     first = @by_node[node].first() else continue
     fact = facts[first] else never
-    @first_places[node] = 2 * first + if fact.first_key() == keys.key_at(node) { 0 } else { 1 }
+    @first_ranks[node] = rank(first, is_first_key: fact.first_key() == keys.key_at(node))
   }
 }
 
@@ -163,18 +169,19 @@ internal fn Mentions.in_order(self, take nodes: List<Size>) -> List<Size> {
   proved require is_increasing(nodes) and every node in nodes { node < @by_node.size }
   claim every node: Size { result.has(node) == (old nodes).has(node) }
   claim every j in 0..result.size {
-    every i in 0..j { @is_before(result[i], result[j]) }
+    every i in 0..j { @is_named_earlier(result[i], result[j]) }
   }
 
-  is_sorted = every i in 1..nodes.size { @first_places[nodes[i - 1]] <= @first_places[nodes[i]] }
-  if not is_sorted { nodes.sort_by_int(node => @first_places[node]) }
+  is_sorted = every i in 1..nodes.size { @first_ranks[nodes[i - 1]] <= @first_ranks[nodes[i]] }
+  if not is_sorted { nodes.sort_by_int(node => @first_ranks[node]) }
   nodes
 }
 
-pub spec fn Mentions.is_before(self, a: Int, b: Int) -> Bool {
+// Whether these are different nodes, and `a` is first named no later than `b`.
+pub spec fn Mentions.is_named_earlier(self, a: Int, b: Int) -> Bool {
   a != b
-    and @first_places.get(a) is some(earlier)
-    and @first_places.get(b) is some(later)
+    and @first_ranks.get(a) is some(earlier)
+    and @first_ranks.get(b) is some(later)
     and earlier <= later
 }
 
@@ -191,7 +198,7 @@ pub spec fn Mentions.describes<K: Key + Owned, R: Relation>(
 }
 
 // Whether the number has been added to the lists of these two nodes.
-pub spec fn Mentions.is_after(
+pub spec fn Mentions.has_gained(
   self,
   before: Mentions,
   number: Size,
@@ -231,14 +238,14 @@ pub proof fn Mentions.keeps_up_with<K: Key + Owned, R: Relation>(
 ) {
   require before.describes(keys, facts)
     and number == facts.size
-    and @is_after(before, number, start, end)
+    and @has_gained(before, number, start, end)
   require has_nodes(keys, fact, start, end)
   claim @by_node.size == keys.size and @describes(keys, facts + [some(fact)])
 }
 
 spec fn Mentions.has_entry(self, entry: Entry) -> Bool {
   identical(@by_node.get(entry.node), some(entry.numbers))
-    and @first_places.get(entry.node) == entry.first_place
+    and @first_ranks.get(entry.node) == entry.first_rank
 }
 
 // Whether these are entries here, and include each one that has the number.
@@ -254,7 +261,7 @@ pub spec fn Mentions.are_entries_with(self, number: Size, entries: [Entry]) -> B
 
 pub spec fn Mentions.matches_at(self, other: Mentions, node: Int) -> Bool {
   identical(@by_node.get(node), other.by_node.get(node))
-    and @first_places.get(node) == other.first_places.get(node)
+    and @first_ranks.get(node) == other.first_ranks.get(node)
 }
 
 // Whether both have the same entries, except for those that have the number in the other.

@@ -328,7 +328,7 @@ pub fn DisjointSets.replace(edit self, number: Int, fact: Fact<K, R>) -> ignorab
       and identical(@standing, others + [some(fact)])
   }
 
-  claim if fails { @is_just_as(old self) }
+  claim if fails { @is_identical_but_for_anchor_order(old self) }
   claim (fails WithdrawalError) == (fact_at(old @standing, number) is none)
   claim if fails WithdrawalError(error) {
     identical(self, old self) and is_error_for(old @standing, error, number)

@@ -114,7 +114,7 @@ fn withdraws_as_one_by_one<R: Relation>(
   }
 
   for done, number in numbers {
-    invariant by_hand.lacks(original, numbers[..done])
+    invariant by_hand.has_withdrawn_just(original, numbers[..done])
 
     // Only a repeat can fail.
     by_hand.withdraw(number) catch _ {

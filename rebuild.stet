@@ -205,7 +205,7 @@ fn restore_anchors<K: Key + Owned + Copy, R: Relation>(
   proved require forest.roots.size == keys.size and is_increasing(numbers)
   proved require every number in numbers { number < facts.size }
   proved require are_standing(keys, forest, facts, anchors)
-  proved require lacks_just(keys, forest, facts, anchors, numbers)
+  proved require lacks_anchors_only_for(keys, forest, facts, anchors, numbers)
   claim are_standing(keys, forest, facts, anchors) and are_earliest(keys, forest, facts, anchors)
   claim every root, kept in old anchors { identical(anchors.get(root), some(kept)) }
   claim every root, kept in anchors { (old anchors).has(root) or numbers.has(kept.number) }

@@ -18,7 +18,7 @@ fn DisjointSets.set_aside(edit self, number: Int) -> Undo<K, R> fails Withdrawal
   claim succeeds == (fact_at(old @standing, number) is not none)
   claim if succeeds {
     identical(@standing, (old @standing).with_item_at(number, none))
-      and result.tells_apart(self, old self)
+      and result.can_restore(self, old self)
   }
 
   claim if fails error {
@@ -56,8 +56,8 @@ fn DisjointSets.set_aside(edit self, number: Int) -> Undo<K, R> fails Withdrawal
 
 // Makes the sets `before` again.
 fn DisjointSets.put_back(edit self, take undo: Undo<K, R>, before: ProofOnly<DisjointSets<K, R>>) {
-  proved require undo.tells_apart(self, before)
-  claim @is_just_as(before)
+  proved require undo.can_restore(self, before)
+  claim @is_identical_but_for_anchor_order(before)
 
   Undo { number, tree, fact, anchor, nodes, entries } = take undo
   @standing[number] = fact

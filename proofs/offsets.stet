@@ -14,13 +14,13 @@ spec fn DisjointSets.connects(self, from: K, to: K) -> Bool {
       and @forest.roots[start] == @forest.roots[end])
 }
 
-// Whether the keys are in the order of their first places, and none is listed twice.
+// Whether the keys are in the order that they're first named, and none is listed twice.
 spec fn DisjointSets.is_in_order(self, keys: [K]) -> Bool {
   every j in 0..keys.size {
     every i in 0..j {
       @keys.position(keys[i]) is some(earlier)
         and @keys.position(keys[j]) is some(later)
-        and @mentions.is_before(earlier, later)
+        and @mentions.is_named_earlier(earlier, later)
     }
   }
 }
@@ -457,7 +457,11 @@ internal spec fn DisjointSets.stands_in(self, other: DisjointSets<K, R>) -> Bool
 }
 
 // Whether the statements that stand here are those of the other sets, without these.
-internal spec fn DisjointSets.lacks(self, other: DisjointSets<K, R>, numbers: [Int]) -> Bool {
+internal spec fn DisjointSets.has_withdrawn_just(
+  self,
+  other: DisjointSets<K, R>,
+  numbers: [Int],
+) -> Bool {
   is_without(@standing, other.standing, numbers)
 }
 

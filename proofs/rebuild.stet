@@ -39,7 +39,7 @@ spec fn joins<K: Key + Owned, R: Relation>(
 }
 
 // Whether these statements' trees have no anchors yet, and every other tree has its earliest.
-spec fn lacks_just<K: Key + Owned, R: Relation>(
+spec fn lacks_anchors_only_for<K: Key + Owned, R: Relation>(
   keys: Set<K>,
   forest: Forest<R>,
   facts: [Fact<K, R>?],
@@ -59,8 +59,8 @@ spec fn lacks_just<K: Key + Owned, R: Relation>(
   }
 }
 
-// Whether `sets` differ from `before` only by this withdrawal, and it has all that they lack.
-spec fn Undo.tells_apart<K: Key + Owned + Copy, R: Relation>(
+// Whether `sets` differ from `before` only by this withdrawal, and this has all that it took out.
+spec fn Undo.can_restore<K: Key + Owned + Copy, R: Relation>(
   self,
   sets: DisjointSets<K, R>,
   before: DisjointSets<K, R>,
@@ -80,9 +80,8 @@ spec fn Undo.tells_apart<K: Key + Owned + Copy, R: Relation>(
     }
 }
 
-// Whether the sets are identical, but for the order of the entries in `anchors`, which nothing
-// reads.
-spec fn DisjointSets.is_just_as(self, other: DisjointSets<K, R>) -> Bool {
+// Nothing reads the order of the entries in `anchors`.
+spec fn DisjointSets.is_identical_but_for_anchor_order(self, other: DisjointSets<K, R>) -> Bool {
   identical(@keys, other.keys)
     and identical(@forest, other.forest)
     and identical(@standing, other.standing)
@@ -192,7 +191,7 @@ proof fn DisjointSets.other_anchors_stand(
   }
 
   claim are_standing(@keys, forest, facts, anchors)
-  claim lacks_just(@keys, forest, facts, anchors, remaining)
+  claim lacks_anchors_only_for(@keys, forest, facts, anchors, remaining)
 
   prove every other, kept in anchors { tree_of(@keys, @forest, @standing, kept.number) == other }
   prove every node, former in @forest.roots {

@@ -3,42 +3,43 @@
 part of forest
 
 // Numbers each tree's nodes from 0 in the order of its ring, so that the root is last.
-spec data Rings { places: List<Int> }
+spec data Rings { positions: List<Int> }
 
 spec fn Rings.describes(self, next: [Size], roots: [Size]) -> Bool {
   opaque
 
   next.size == roots.size
-    and @places.size == roots.size
+    and @positions.size == roots.size
     and (every node, root in roots {
       root < roots.size
         and roots[root] == root
-        and 0 <= @places[node] <= @places[root]
+        and 0 <= @positions[node] <= @positions[root]
         and next[node] < roots.size
         and roots[next[node]] == root
-        and @places[next[node]] == if node == root { 0 } else { @places[node] + 1 }
+        and @positions[next[node]] == if node == root { 0 } else { @positions[node] + 1 }
     })
     and every a in 0..roots.size {
       every b in 0..roots.size {
-        if roots[a] == roots[b] and @places[a] == @places[b] { a == b }
+        if roots[a] == roots[b] and @positions[a] == @positions[b] { a == b }
       }
     }
 }
 
-spec fn Rings.added(self) -> Rings { Rings { places: @places + [0] } }
+spec fn Rings.added(self) -> Rings { Rings { positions: @positions + [0] } }
 
 // Swapping two roots' `next` puts the child's whole ring before the parent's.
 spec fn Rings.spliced(self, roots: [Size], child: Size, parent: Size) -> Rings {
   opaque
 
-  claim result.places.size == roots.size
+  claim result.positions.size == roots.size
   claim every node, root in roots {
-    result.places[node] == @place(node) + if root == parent { @place(child) + 1 } else { 0 }
+    result.positions[node]
+      == @position(node) + if root == parent { @position(child) + 1 } else { 0 }
   }
 
   Rings {
-    places: range_list(0, roots.size)
-      .map(node => @place(node) + if roots[node] == parent { @place(child) + 1 } else { 0 }),
+    positions: range_list(0, roots.size)
+      .map(node => @position(node) + if roots[node] == parent { @position(child) + 1 } else { 0 }),
   }
 }
 
@@ -53,7 +54,7 @@ proof fn Rings.keeps_up_with_join(self, next: [Size], roots: [Size], child: Size
 }
 
 spec fn Rings.dissolved(self, roots: [Size], root: Size) -> Rings {
-  Rings { places: reset(@places, roots, root, 0) }
+  Rings { positions: reset(@positions, roots, root, 0) }
 }
 
 proof fn Rings.keeps_up_with_dissolve(
@@ -72,15 +73,15 @@ proof fn Rings.keeps_up_with_dissolve(
   claim @dissolved(roots, root).describes(after, separated(roots, root))
 }
 
-spec fn Rings.place(self, node: Int) -> Int { @places.get(node) else 0 }
+spec fn Rings.position(self, node: Int) -> Int { @positions.get(node) else 0 }
 
 spec fn Rings.length(self, roots: [Size], node: Size) -> Int {
-  @place(roots.get(node) else node) + 1
+  @position(roots.get(node) else node) + 1
 }
 
 // How many times `next` has to be followed to get from one node of a ring to another.
 spec fn Rings.distance(self, roots: [Size], from: Size, to: Size) -> Int {
-  ahead = @place(to) - @place(from)
+  ahead = @position(to) - @position(from)
   if ahead < 0 { ahead + @length(roots, from) } else { ahead }
 }
 
@@ -94,7 +95,8 @@ proof fn Rings.goes_on(self, next: [Size], roots: [Size], start: Size, at: Size)
       == if following == start { @length(roots, start) } else { @distance(roots, start, following) }
 }
 
-proof fn Rings.tells_apart(self, next: [Size], roots: [Size], start: Size, a: Size, b: Size) {
+// No two nodes of a ring are the same distance from the start.
+proof fn Rings.distances_differ(self, next: [Size], roots: [Size], start: Size, a: Size, b: Size) {
   require @describes(next, roots) and start < roots.size
   require roots.get(a) == roots[start] and roots.get(b) == roots[start]
   claim 0 <= @distance(roots, start, a) < @length(roots, start)

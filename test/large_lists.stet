@@ -60,8 +60,8 @@ fn cut_lines() {
 
   // Each group's numbers are now far apart in the list.
   var rest = List<Int>()
-  for place in [8, 7, 6, 4, 3, 1, 0] {
-    for line in 0..line_count { rest.push(9 * line + place) }
+  for index in [8, 7, 6, 4, 3, 1, 0] {
+    for line in 0..line_count { rest.push(9 * line + index) }
   }
 
   timed("withdrawing from every group at once", () => sets.withdraw_all(rest))
