@@ -44,6 +44,13 @@ pub spec fn names<K: Owned, R: Relation>(facts: [Fact<K, R>?], number: Int, key:
   }
 }
 
+// Whether the numbers are lowest first, each once.
+pub spec fn is_increasing(numbers: [Size]) -> Bool {
+  every j in 0..numbers.size {
+    every i in 0..j { numbers[i] < numbers[j] }
+  }
+}
+
 pub spec fn is_named<K: Owned, R: Relation>(facts: [Fact<K, R>?], key: K) -> Bool {
   opaque
 

@@ -3,17 +3,17 @@
 
 pub module
 
-part rebuild, undo, proofs/offsets, proofs/rebuild
+part rebuild, undo, proofs/offsets, proofs/rebuild, proofs/undo
 
 import ./evidence { ideal_of, leads, visits_once }
 import ./forest { Forest, SavedNode, Tree }
 import ./ideal { Ideal, ideal, ideal_value, takes }
 import ./laws { adds_up }
 import ./meaning {
-  composed, fact_at, is_error_for, is_named, is_without, names, stands, proves_relation,
-  proves_value, refutes,
+  composed, fact_at, is_error_for, is_increasing, is_named, is_without, names, stands,
+  proves_relation, proves_value, refutes,
 }
-import ./mentions { Entry, Mentions, has_nodes, is_increasing }
+import ./mentions { Entry, Mentions, has_nodes }
 import ./relation { Relation, is_lawful }
 import ./relations/offset
 import ./relations/parity

@@ -487,39 +487,3 @@ internal proof fn DisjointSets.shares_derivation(
     proves_value(other.standing, derivation, key)
   }
 }
-
-// The sets that replacing would leave, or none if it would fail. It's only here for its claim. If
-// that were on `replace`, each importer who relies on that call would have to prove it again for
-// their own types, and `stet prove` gets stuck on it there.
-internal fn DisjointSets.after_replacing(
-  self,
-  number: Int,
-  fact: Fact<K, R>,
-) -> DisjointSets<K, R>? {
-  claim if @after_two_calls(number, fact) returns by_hand { identical(result, by_hand) }
-
-  // A step of the proof: keeping what a withdrawal takes out makes no difference to the sets.
-  var dropping = self, keeping = self
-  dropping.withdraw(number) catch _ {}
-  _ = keeping.set_aside(number) catch _ {}
-  prove identical(dropping, keeping)
-
-  var sets = self
-  _ = sets.replace(number, fact) catch _ { return none }
-  sets
-}
-
-// The sets that withdrawing and then stating would leave, or none if either would fail. `inline` is
-// a workaround (AGENTS.md).
-inline fn DisjointSets.after_two_calls(self, number: Int, fact: Fact<K, R>) -> DisjointSets<K, R>? {
-  var sets = self
-  sets.withdraw(number) catch _ { return none }
-  _ = match fact {
-    :relation(stated) => sets.relate(stated.from, stated.to, stated.relation)
-    :anchor(stated) => sets.anchor(stated.key, stated.value)
-  } catch _ {
-    return none
-  }
-
-  sets
-}

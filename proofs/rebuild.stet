@@ -59,36 +59,6 @@ spec fn lacks_anchors_only_for<K: Key + Owned, R: Relation>(
   }
 }
 
-// Whether `sets` differ from `before` only by this withdrawal, and this has all that it took out.
-spec fn Undo.can_restore<K: Key + Owned + Copy, R: Relation>(
-  self,
-  sets: DisjointSets<K, R>,
-  before: DisjointSets<K, R>,
-) -> Bool {
-  identical(sets.keys, before.keys)
-    and is_without(sets.standing, before.standing, [@number])
-    and @number < before.standing.size
-    and identical(@fact, before.standing[@number])
-    and before.forest.has_tree(@tree)
-    and before.forest.is_saved_in(@tree.members, @nodes)
-    and sets.forest.matches_outside(before.forest, @tree.root)
-    and before.mentions.are_entries_with(@number, @entries)
-    and sets.mentions.matches_apart_from(before.mentions, @number)
-    and identical(@anchor, before.anchors.get(@tree.root))
-    and every node: Size {
-      @tree.members.has(node) or identical(sets.anchors.get(node), before.anchors.get(node))
-    }
-}
-
-// Nothing reads the order of the entries in `anchors`.
-spec fn DisjointSets.is_identical_but_for_anchor_order(self, other: DisjointSets<K, R>) -> Bool {
-  identical(@keys, other.keys)
-    and identical(@forest, other.forest)
-    and identical(@standing, other.standing)
-    and identical(@mentions, other.mentions)
-    and every root: Size { identical(@anchors.get(root), other.anchors.get(root)) }
-}
-
 proof fn part_reflects<K: Key + Owned, R: Relation>(
   keys: Set<K>,
   forest: Forest<R>,
