@@ -39,9 +39,64 @@ pub fn make_every_call<K: Key + Owned + Copy, R: Relation>(
   _ = sets.after_replacing(number, fact)
 }
 
-// Makes every call on any sets, so that each one's claims are proved for R. Returns whether the
-// statements that were accepted are then given back as answers.
-fn keeps_its_word<R: Relation>(
+// Arguments for the checks to pass. The claims are proved whatever these are.
+pub data Inputs<R: Relation> {
+  from: Int,
+  to: Int,
+  relation: R,
+  key: Int,
+  value: R.Value,
+  number: Int,
+  numbers: List<Int>,
+  fact: Fact<Int, R>,
+}
+
+pub fn offsets_keep_their_word(sets: DisjointSets<Int, Offset>, inputs: Inputs<Offset>) -> Bool {
+  claim result
+  claim terminates
+  claim never panics except [offsets.count_statement]
+
+  proof Offset.is_lawful()
+  keeps_its_word(sets, inputs)
+}
+
+pub fn parities_keep_their_word(sets: DisjointSets<Int, Parity>, inputs: Inputs<Parity>) -> Bool {
+  claim result
+  claim terminates
+  claim never panics except [offsets.count_statement]
+
+  proof Parity.is_lawful()
+  keeps_its_word(sets, inputs)
+}
+
+pub fn permutations_keep_their_word(
+  sets: DisjointSets<Int, Permutation>,
+  inputs: Inputs<Permutation>,
+) -> Bool {
+  claim result
+  claim terminates
+  claim never panics except [offsets.count_statement]
+
+  proof Permutation.is_lawful()
+  keeps_its_word(sets, inputs)
+}
+
+// Runs every check below. Between them they make every call, so that each one is proved to end
+// without a panic on the package's own relations. Add the check of any new call here.
+fn keeps_its_word<R: Relation>(sets: DisjointSets<Int, R>, inputs: Inputs<R>) -> Bool {
+  claim if is_lawful<R>() { result }
+
+  Inputs { from, to, relation, key, value, number, numbers, fact } = inputs
+  remembers_what_it_accepts(sets, from, to, relation, key, value)
+    and keeps_the_rest(sets, from, to, relation, key, number)
+    and leaves_no_trace(sets, from, to, relation, key)
+    and withdraws_as_one_by_one(sets, numbers, from, to)
+    and replaces_all_or_nothing(sets, number, fact, from, to)
+}
+
+// Returns whether a relation and an anchor that were accepted are then given back as answers. It
+// also asks the questions whose answers no check needs, so that their claims are proved for R.
+fn remembers_what_it_accepts<R: Relation>(
   take sets: DisjointSets<Int, R>,
   from: Int,
   to: Int,
@@ -165,74 +220,4 @@ fn knows_no_more<R: Relation>(
   derivation = sets.explain_value(to) else return true
   proof sets.shares_derivation(other, derivation, to)
   other.value(to) == derivation.value
-}
-
-pub fn offsets_keep_their_word(
-  take sets: DisjointSets<Int, Offset>,
-  from: Int,
-  to: Int,
-  relation: Offset,
-  key: Int,
-  value: Integer,
-  number: Int,
-  numbers: [Int],
-  fact: Fact<Int, Offset>,
-) -> Bool {
-  claim result
-  claim terminates
-  claim never panics except [offsets.count_statement]
-
-  proof Offset.is_lawful()
-  keeps_its_word(sets, from, to, relation, key, value)
-    and keeps_the_rest(sets, from, to, relation, key, number)
-    and leaves_no_trace(sets, from, to, relation, key)
-    and withdraws_as_one_by_one(sets, numbers, from, to)
-    and replaces_all_or_nothing(sets, number, fact, from, to)
-}
-
-pub fn parities_keep_their_word(
-  take sets: DisjointSets<Int, Parity>,
-  from: Int,
-  to: Int,
-  relation: Parity,
-  key: Int,
-  value: Bool,
-  number: Int,
-  numbers: [Int],
-  fact: Fact<Int, Parity>,
-) -> Bool {
-  claim result
-  claim terminates
-  claim never panics except [offsets.count_statement]
-
-  // This meets the condition of each claim.
-  proof Parity.is_lawful()
-  keeps_its_word(sets, from, to, relation, key, value)
-    and keeps_the_rest(sets, from, to, relation, key, number)
-    and leaves_no_trace(sets, from, to, relation, key)
-    and withdraws_as_one_by_one(sets, numbers, from, to)
-    and replaces_all_or_nothing(sets, number, fact, from, to)
-}
-
-pub fn permutations_keep_their_word(
-  take sets: DisjointSets<Int, Permutation>,
-  from: Int,
-  to: Int,
-  relation: Permutation,
-  key: Int,
-  value: Int,
-  number: Int,
-  numbers: [Int],
-  fact: Fact<Int, Permutation>,
-) -> Bool {
-  claim result
-  claim terminates
-  claim never panics except [offsets.count_statement]
-
-  proof Permutation.is_lawful()
-  keeps_its_word(sets, from, to, relation, key, value)
-    and keeps_the_rest(sets, from, to, relation, key, number)
-    and leaves_no_trace(sets, from, to, relation, key)
-    and withdraws_as_one_by_one(sets, numbers, from, to)
-    and replaces_all_or_nothing(sets, number, fact, from, to)
 }
