@@ -483,6 +483,13 @@ pub fn DisjointSets.is_connected(self, from: read K, to: read K) -> Bool {
   claim never panics
   claim result == @connects(from, to)
 
+  // This follows from the claim above, but an importer's proof may not find that by itself.
+  claim every fact in @standing {
+    if fact is some(:relation(statement)) and statement.from == from and statement.to == to {
+      result
+    }
+  }
+
   if from == to { return true }
   start = @keys.position(from) else return false
   end = @keys.position(to) else return false

@@ -16,6 +16,8 @@ Toggle is Relation {
   fn apply(self, value: u8) -> u8 { value ^ @switches }
 }
 
+proof fn Toggle.is_lawful() { claim is_lawful<Toggle>() }
+
 // Makes every call, and returns whether what was accepted is then given back, with its evidence.
 fn is_remembered<R: Relation>(
   edit sets: DisjointSets<Text, R>,
@@ -57,6 +59,7 @@ fn rely_on_all() -> Bool {
   proof Offset.is_lawful()
   proof Parity.is_lawful()
   proof Permutation.is_lawful()
+  proof Toggle.is_lawful()
   is_remembered_at_first(Offset(5), Integer.from_int(100))
     and is_remembered_at_first(Parity.opposite, true)
     and is_remembered_at_first(Permutation.identity(), 0)
