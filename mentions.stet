@@ -35,11 +35,7 @@ pub fn Mentions.add_node(edit self) {
 
 // Notes the newest statement under its two nodes, or just once if they're the same.
 internal fn Mentions.add(edit self, number: Size, start: Size, end: Size) {
-  proved require start < @by_node.size and end < @by_node.size
-  proved require every numbers in @by_node {
-    every earlier in numbers { earlier < number }
-  }
-
+  proved require @can_add(number, start, end)
   claim @has_gained(old self, number, start, end)
 
   if @by_node[start].is_empty() { @first_ranks[start] = rank(number, is_first_key: true) }

@@ -112,6 +112,7 @@ pub fn DisjointSets.relate(edit self, from: read K, to: read K, relation: R) -> 
     proof before.join_keeps_answers(@forest, @anchors, stated, start, end, root, former_root)
   }
 
+  proof @mentions.are_given_out(@keys, @standing)
   record(
     edit @standing,
     edit @statement_count,
@@ -134,16 +135,23 @@ fn record<K: Key + Owned, R: Relation>(
   end: Size,
   keys: ProofOnly<Set<K>>,
 ) -> Size {
-  proved require count == standing.size and mentions.describes(keys, standing)
-  proved require has_nodes(keys, fact, start, end)
+  proved require count == standing.size and mentions.can_add(count, start, end)
   claim result == old count and count == old count + 1
   claim identical(standing, old standing + [some(old fact)])
-  claim mentions.by_node.size == keys.size and mentions.describes(keys, standing)
+
+  // If this were a `proved require`, no program that says `must not panic` could call `anchor`.
+  spec is_in_step =
+    (old mentions).describes(keys, old standing) and has_nodes(keys, old fact, start, end)
+  claim if is_in_step {
+    mentions.by_node.size == keys.size and mentions.describes(keys, standing)
+  }
 
   number = count
-  proof mentions.are_given_out(keys, standing)
   mentions.add(number, start, end)
-  proof mentions.keeps_up_with(old mentions, keys, standing, fact, number, start, end)
+  proof if is_in_step {
+    mentions.keeps_up_with(old mentions, keys, standing, fact, number, start, end)
+  }
+
   count_statement(edit count)
   standing.push(fact)
   number
@@ -224,6 +232,7 @@ pub fn DisjointSets.anchor(edit self, key: read K, value: R.Value) -> ignorable 
     @anchors[root] = NumberedAnchor { number: @statement_count, anchor }
   }
 
+  proof @mentions.are_given_out(@keys, @standing)
   record(
     edit @standing,
     edit @statement_count,

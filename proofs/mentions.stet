@@ -30,6 +30,13 @@ pub spec fn Mentions.matches_at(self, other: Mentions, node: Int) -> Bool {
 
 // Adding a statement.
 
+// Whether both nodes have lists, and the number is higher than any that's listed.
+pub spec fn Mentions.can_add(self, number: Size, start: Size, end: Size) -> Bool {
+  start < @by_node.size and end < @by_node.size and every numbers in @by_node {
+    every earlier in numbers { earlier < number }
+  }
+}
+
 // The next number is higher than any that's listed.
 pub proof fn Mentions.are_given_out<K: Key + Owned, R: Relation>(
   self,
