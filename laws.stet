@@ -39,6 +39,7 @@ pub proof fn in_a_row<R: Relation>(
     adds_up(first.then(second), end, start)
   }
 
+  // The two ways differ only in their grouping.
   regroup(first, second, end)
 }
 
@@ -98,6 +99,7 @@ pub proof fn retracted<R: Relation>(
     adds_up(relation, end, start) == adds_up(relation, new_end, new_start)
   }
 
+  // Only one relation leads to `new_start` by way of `more`.
   regroup(relation, end, more)
   solved(start, new_start, more)
   solved(relation.then(end), new_start, more)
@@ -146,6 +148,7 @@ pub proof fn bridged<R: Relation>(
     adds_up(relation, end, new_start)
   }
 
+  // Once they are grouped together, `start` and its inverse cancel.
   regroup(start.inverse(), relation, end)
   regroup(start, start.inverse(), relation.then(end))
   cancel(start)

@@ -148,6 +148,8 @@ fn record<K: Key + Owned, R: Relation>(
 
   number = count
   mentions.add(number, start, end)
+
+  // The lists have gained just this statement's number, so they still describe what stands.
   proof if is_in_step {
     mentions.keeps_up_with(old mentions, keys, standing, fact, number, start, end)
   }

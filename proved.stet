@@ -65,6 +65,7 @@ pub fn parities_keep_their_word(sets: DisjointSets<Int, Parity>, inputs: Inputs<
   claim terminates
   claim never panics except [offsets.count_statement]
 
+  // This meets the condition of each claim.
   proof Parity.is_lawful()
   keeps_its_word(sets, inputs)
 }

@@ -76,16 +76,6 @@ spec fn reflects_all<K: Key + Owned, R: Relation>(
   }
 }
 
-proof fn still_reflects<K: Key + Owned, R: Relation>(
-  keys: Set<K>,
-  before: Forest<R>,
-  after: Forest<R>,
-  statement: Statement<K, R>,
-) {
-  require after.roots.size == before.roots.size and after.keeps_relations_of(before)
-  claim if reflects(keys, before, statement) { reflects(keys, after, statement) }
-}
-
 // Whether a step between nodes is the standing statement that has its number.
 spec fn cites<K: Key + Owned, R: Relation>(
   keys: Set<K>,
@@ -419,12 +409,6 @@ proof fn DisjointSets.join_keeps_answers(
     }
   }
 
-  prove every fact in @standing {
-    if fact is some(:relation(earlier)) { reflects(@keys, joined, earlier) }
-  } by {
-    if fact is some(:relation(earlier)) { still_reflects(@keys, @forest, joined, earlier) }
-  }
-
   prove every from_value: R.Value {
     every to_value: R.Value {
       if is_lawful<R>() and @fits(statement, from_value, to_value) {
@@ -439,7 +423,6 @@ proof fn DisjointSets.join_keeps_answers(
     agree(@keys, joined, @anchors[start_root], @anchors[end_root])
   }
 
-  prove are_standing(@keys, joined, @standing, merged)
   prove every key: K {
     every value: R.Value {
       if @has_value(key, value) { gives(@keys, joined, merged, key, value) }
