@@ -125,8 +125,8 @@ pub fn DisjointSets.relate(edit self, from: read K, to: read K, relation: R) -> 
 }
 
 // Gives an accepted statement the next number, and returns that. `start` and `end` are the nodes of
-// its keys, which for an anchor are the same.
-fn record<K: Key + Owned, R: Relation>(
+// its keys, which for an anchor are the same. It's `inline` for speed.
+inline fn record<K: Key + Owned, R: Relation>(
   edit standing: List<Fact<K, R>?>,
   edit count: Size,
   edit mentions: Mentions,
@@ -359,8 +359,9 @@ pub fn DisjointSets.replace(edit self, number: Int, fact: Fact<K, R>) -> ignorab
   }
 }
 
-// The node of the first key that this statement names. It fails if no such statement stands.
-fn DisjointSets.first_node(self, number: Int) -> Size fails WithdrawalError {
+// The node of the first key that this statement names. It fails if no such statement stands. It's
+// `inline` for speed.
+inline fn DisjointSets.first_node(self, number: Int) -> Size fails WithdrawalError {
   claim succeeds == (fact_at(@standing, number) is not none)
   claim if fails error { is_error_for(@standing, error, number) }
   claim if succeeds {
