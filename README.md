@@ -82,7 +82,7 @@ A call that fails changes nothing, so **if a replacement is refused, the old sta
 | `:anchors_disagree(stated, from, to)` | It would join two anchored groups whose values don't fit it. |
 | `:value_differs(stated, derivation)` | The key already has another value. |
 
-If no statement stands under a number, the call fails with a `WithdrawalError`, which is `:not_given_out(number)` or `:already_withdrawn(number)`. `withdraw_all` reports the first such number in its list.
+If no statement stands under a number, the call fails with a `WithdrawalError`, which is `:not_given_out(number)` or `:already_withdrawn(number)`. It can be printed too. `withdraw_all` reports the first such number in its list.
 
 `replace` can fail in either way, and checks the number first. To tell the two apart, name your type, as in `type Refusal = Contradiction<Text, Offset>`, and match `Refusal(refusal)` and `WithdrawalError(error)`. Stet doesn't let one function pass on the Contradictions of two differently typed sets, so catch one of them, as the demo's `main` does.
 
@@ -129,7 +129,7 @@ Each `withdraw`, `clear` or `replace` rebuilds the whole group. Replacing each r
 ### One large relation can make its whole group large
 Each key keeps a composed relation to some other key of its group. So at worst, a group of n keys takes **n times the size of the largest relation between any two of them,** on top of its statements, which may each be kept twice. Each composition in that group may then be as large, and as slow. Whether this happens depends on the order and direction of the statements, so plan for the worst.
 
-A `Permutation` takes 8 bytes for each position up to the highest that any of the group's statements moves. An `Offset` takes the size of the group's largest amount, and log2(n) bits more. A relation that grows as it's composed, such as a word or an exact ratio, can make a line of n small statements take memory in proportion to n².
+A `Permutation` takes 8 bytes for each position up to the highest that any of the group's statements moves. An `Offset` takes the size of the group's largest amount, and log2(n) bits more, and a `Parity` never grows. A relation that grows as it's composed, such as a word or an exact ratio, can make a line of n small statements take memory in proportion to n².
 
 For example, relate 0 to -1 by the permutation that swaps positions 100,000 and 100,001, which takes 800 KB. Then relate 0 to each of 1 to 2,000 by [1, 0]. That takes 1.5 GB and a second. Withdrawing one of the small statements takes another second, and replacing it briefly takes 3 GB. If the first is stated as -1 to 0, the same statements take 13 MB and 6 ms.
 
