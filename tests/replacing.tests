@@ -121,3 +121,35 @@ test "replacing in a copy leaves the original alone" {
   expect trial.relation("a", "b") == Offset(2)
   expect original.relation("a", "b") == Offset(1) and original.numbers_naming("a") == [0]
 }
+
+test "a replacement is refused, and later accepted, just as withdrawing and then stating is" {
+  var sets = DisjointSets<Text, Offset>()
+  sets.relate("a", "b", Offset(1))
+  sets.relate("b", "c", Offset(2))
+  sets.relate("a", "c", Offset(3))
+  var by_hand = copy sets
+  by_hand.withdraw(0)
+  expect sets.replace(0, relation("a", "b", 5)) fails :relation_differs(_, known)
+    and known.numbers() == [2, 1]
+  expect by_hand.relate("a", "b", Offset(5)) fails :relation_differs(_, known)
+    and known.numbers() == [2, 1]
+
+  sets.withdraw(2)
+  by_hand.withdraw(2)
+  expect sets.replace(0, relation("a", "b", 5)) == 3
+  expect by_hand.relate("a", "b", Offset(5)) == 3
+  for either in [sets, by_hand] {
+    expect either.relation("a", "c") == Offset(7) and either.explain("a", "c")?.numbers() == [3, 1]
+  }
+}
+
+test "empty sets have nothing to replace, though they accept the statement" {
+  var sets = DisjointSets<Int, Offset>()
+  expect sets.replace(0, :relation(Statement {
+    from: 1,
+    to: 2,
+    relation: Offset(1),
+  })) fails :not_given_out(0)
+
+  expect sets.relate(1, 2, Offset(1)) == 0
+}
