@@ -1,6 +1,6 @@
 #!/bin/sh
 # Adds the package to a new program, as a user would, and releases that. The program is README.md's
-# examples, a module that makes every call on every kind of relation, and two with their own claims.
+# examples, a module that makes every call on every kind of relation, and some that make claims.
 #
 # A release proves whatever a package leaves to its callers, such as a `proved require` on a pub
 # function, for the importer's own types. That can fail though the package's own proofs pass.
@@ -36,6 +36,8 @@ mkdir src/own_claim
 cp "$package/test/importer/own_claim.txt" src/own_claim/main.stet
 mkdir src/no_panic
 cp "$package/test/importer/no_panic.txt" src/no_panic/main.stet
+mkdir src/replacing
+cp "$package/test/importer/replacing.txt" src/replacing/main.stet
 
 stet release
 
