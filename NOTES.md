@@ -16,7 +16,7 @@ An accepted statement *stands* until it's withdrawn.
    - Replacing takes at most a few times as long as withdrawing and then stating, even if it's refused, and however the relations, values and keys differ in size.
    - Looking up a statement, or listing those that name a key, searches nothing.
 10. A program that adds the package can release without proving any of it. So no `pub` function has a `proved require`, and no module has a `must` line.
-11. Such a program can also prove, from the package's claims, that its standing statements are true in every answer and that its calls keep rule 7. So a claim about when there's an answer doesn't depend on a call of the relation's code, which may not return.
+11. Such a program can also prove, from the package's claims, that its standing statements are true in every answer, that its calls keep rule 7, and that replacing succeeds exactly when withdrawing and then stating would. So a claim about when there's an answer doesn't depend on a call of the relation's code, which may not return. And each call that can fail claims exactly when it does, in terms of the standing statements.
 
 ## Other rules
 - Every key relates to itself by the identity. Any other relation from a key to itself is refused, with an empty chain.

@@ -2,7 +2,7 @@
 // the package's, for each kind of relation.
 
 import big { Integer }
-import local/offsets { Anchor, DisjointSets, Offset, Parity, Permutation }
+import local/offsets { Anchor, DisjointSets, Fact, Offset, Parity, Permutation }
 import local/offsets/relation { Relation, is_lawful }
 
 data Toggle { switches: u8 }
@@ -45,12 +45,42 @@ fn is_remembered<R: Relation>(
     and sets.explain_value(to)?.value == value
 }
 
+// Returns whether a statement of either kind would be accepted.
+fn accepts<R: Relation>(take sets: DisjointSets<Text, R>, fact: Fact<Text, R>) -> Bool {
+  _ = match fact {
+    :relation(stated) => sets.relate(stated.from, stated.to, stated.relation)
+    :anchor(stated) => sets.anchor(stated.key, stated.value)
+  } catch _ {
+    return false
+  }
+
+  true
+}
+
+// Returns whether a replacement succeeds just when the two calls would, and whether one that fails
+// makes no difference to what's accepted next.
+fn accepts_alike<R: Relation>(
+  take sets: DisjointSets<Text, R>,
+  number: Int,
+  fact: Fact<Text, R>,
+  next: Fact<Text, R>,
+) -> Bool {
+  claim if is_lawful<R>() { result }
+
+  var by_hand = copy sets, is_replaced = true
+  _ = sets.replace(number, fact) catch _ { is_replaced = false }
+  if not is_replaced and accepts(sets, next) != accepts(by_hand, next) { return false }
+  by_hand.withdraw(number) catch _ { return not is_replaced }
+  is_replaced == accepts(by_hand, fact)
+}
+
 // A proof knows a helper by its claims, so each function on the way up needs one of its own.
-fn is_remembered_at_first<R: Relation>(relation: R, value: R.Value) -> Bool {
+fn rely_on<R: Relation>(relation: R, value: R.Value) -> Bool {
   claim if is_lawful<R>() { result }
 
   var sets = DisjointSets<Text, R>()
-  is_remembered(edit sets, "a", "b", relation, value)
+  fact: Fact<Text, R> = :anchor(Anchor { key: "a", value })
+  is_remembered(edit sets, "a", "b", relation, value) and accepts_alike(sets, 0, fact, fact)
 }
 
 fn rely_on_all() -> Bool {
@@ -60,10 +90,10 @@ fn rely_on_all() -> Bool {
   proof Parity.is_lawful()
   proof Permutation.is_lawful()
   proof Toggle.is_lawful()
-  is_remembered_at_first(Offset(5), Integer.from_int(100))
-    and is_remembered_at_first(Parity.opposite, true)
-    and is_remembered_at_first(Permutation.identity(), 0)
-    and is_remembered_at_first(Toggle { switches: 3 }, 1)
+  rely_on(Offset(5), Integer.from_int(100))
+    and rely_on(Parity.opposite, true)
+    and rely_on(Permutation.identity(), 0)
+    and rely_on(Toggle { switches: 3 }, 1)
 }
 
 fn main() { _ = rely_on_all() }
