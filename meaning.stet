@@ -114,3 +114,10 @@ pub spec fn refutes<K: Owned, R: Relation>(
       and not identical(known.value, stated.value)
   }
 }
+
+// Whether any contradiction at all proves, from these statements, that the fact can't be true.
+pub spec fn rules_out<K: Owned, R: Relation>(facts: [Fact<K, R>?], fact: Fact<K, R>) -> Bool {
+  opaque
+
+  any contradiction: Contradiction<K, R> { refutes(facts, contradiction, fact) }
+}

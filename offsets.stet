@@ -11,7 +11,7 @@ import ./ideal { Ideal, ideal, ideal_value, takes }
 import ./laws { adds_up }
 import ./meaning {
   composed, fact_at, is_error_for, is_increasing, is_named, is_without, names, stands,
-  proves_relation, proves_value, refutes,
+  proves_relation, proves_value, refutes, rules_out,
 }
 import ./mentions { Entry, Mentions, has_nodes }
 import ./relation { Relation, is_lawful }
@@ -94,6 +94,7 @@ pub fn DisjointSets.relate(edit self, from: read K, to: read K, relation: R) -> 
   }
 
   claim if fails { identical(self, old self) }
+  claim if is_lawful<R>() { fails == rules_out(old @standing, :relation(statement)) }
   claim if fails contradiction and is_lawful<R>() {
     refutes(@standing, contradiction, :relation(statement))
   }
@@ -101,6 +102,7 @@ pub fn DisjointSets.relate(edit self, from: read K, to: read K, relation: R) -> 
   stated = Statement<K, R> { from, to, relation }
   if @contradiction_of(stated) is some(contradiction) { fail contradiction }
 
+  proof @nothing_rules_out_relation(stated)
   (start, end) = (@add_key(from), @add_key(to))
   spec before = self
   proof before.still_allows(old self, stated)
@@ -218,6 +220,7 @@ pub fn DisjointSets.anchor(edit self, key: read K, value: R.Value) -> ignorable 
   }
 
   claim if fails { identical(self, old self) }
+  claim if is_lawful<R>() { fails == rules_out(old @standing, :anchor(stated)) }
   claim if fails contradiction and is_lawful<R>() {
     refutes(@standing, contradiction, :anchor(stated))
   }
@@ -228,6 +231,7 @@ pub fn DisjointSets.anchor(edit self, key: read K, value: R.Value) -> ignorable 
     if known != value { fail :value_differs(anchor, @explain_value(key) else never) }
   }
 
+  proof @nothing_rules_out_anchor(anchor)
   node = @add_key(key)
   root = @forest.root(node)
   if not @anchors.has(root) {
@@ -343,6 +347,10 @@ pub fn DisjointSets.replace(edit self, number: Int, fact: Fact<K, R>) -> ignorab
   claim (fails WithdrawalError) == (fact_at(old @standing, number) is none)
   claim if fails WithdrawalError(error) {
     identical(self, old self) and is_error_for(old @standing, error, number)
+  }
+
+  claim if is_lawful<R>() and fact_at(old @standing, number) is not none {
+    fails == rules_out(others, fact)
   }
 
   claim if fails evidence.Contradiction(refusal) and is_lawful<R>() {

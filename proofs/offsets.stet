@@ -256,6 +256,78 @@ spec fn DisjointSets.allows(self, statement: Statement<K, R>) -> Bool {
   }
 }
 
+// A statement that the sets allow takes the one key's value to the other's, if both have one.
+proof fn DisjointSets.allowed_fits(
+  self,
+  statement: Statement<K, R>,
+  from_value: R.Value,
+  to_value: R.Value,
+) {
+  require is_lawful<R>() and @allows(statement)
+  require @has_value(statement.from, from_value) and @has_value(statement.to, to_value)
+  claim takes(statement.relation, from_value, to_value)
+
+  Statement { from, to, relation } = statement
+  if @connects(from, to) {
+    (start, end) = (ideal_value<R>(from_value), ideal_value<R>(to_value))
+    laws.carried(ideal(relation), @to_root(to), @to_root(from), start)
+    laws.kept_apart(@to_root(to), ideal(relation).apply(start), end)
+  } else {
+    prove every a: R.Value {
+      every b: R.Value {
+        if @fits(statement, a, b) { takes(relation, from_value, to_value) }
+      }
+    } by {
+      @has_one_value(from, a, from_value)
+      @has_one_value(to, b, to_value)
+    }
+  }
+}
+
+// The sets agree with all evidence, so there's none against a relation that they allow.
+proof fn DisjointSets.nothing_rules_out_relation(self, statement: Statement<K, R>) {
+  require @allows(statement)
+  claim if is_lawful<R>() { not rules_out(@standing, :relation(statement)) }
+
+  Statement { from, to, relation } = statement
+  prove every refusal: Contradiction<K, R> {
+    if is_lawful<R>() { not refutes(@standing, refusal, :relation(statement)) }
+  } by {
+    if is_lawful<R>() and refutes(@standing, refusal, :relation(statement)) {
+      match refusal {
+        :relation_differs(_, known) => {
+          @follow(known.steps, from, to)
+          @implies_one(from, to, known.relation, relation)
+        }
+        :anchors_disagree(_, start, end) => {
+          @derive(start, from)
+          @derive(end, to)
+          @allowed_fits(statement, start.value, end.value)
+        }
+        :value_differs(_, _) => {}
+      }
+    }
+  }
+}
+
+// Nor is there any against an anchor, if its key has that value or none.
+proof fn DisjointSets.nothing_rules_out_anchor(self, anchor: Anchor<K, R>) {
+  claim if is_lawful<R>()
+      and (not @is_anchored(anchor.key) or @has_value(anchor.key, anchor.value)) {
+    not rules_out(@standing, :anchor(anchor))
+  }
+
+  Anchor { key, value } = anchor
+  prove every known: Derivation<K, R> {
+    if is_lawful<R>() and proves_value(@standing, known, key) {
+      @is_anchored(key) and if @has_value(key, value) { identical(known.value, value) }
+    }
+  } by {
+    @derive(known, key)
+    @has_one_value(key, known.value, value)
+  }
+}
+
 // Whether the sets relate and anchor every key as the others do, though they may have more keys.
 spec fn DisjointSets.answers_like(self, other: DisjointSets<K, R>) -> Bool {
   (every key: K { identical(@to_root(key), other.to_root(key)) })

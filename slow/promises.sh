@@ -24,8 +24,9 @@ release slow/promises.txt
 
 text_keys='s/<Int/<Text/; s/from: Int, to: Int/from: Text, to: Text/; s/1, 2,/"a", "b",/'
 parities='s/Offset(1)/Parity.same/; s/Offset/Parity/g'
+permutations='s/Offset(1)/Permutation.identity()/; s/Offset/Permutation/g'
 for keys in '' "$text_keys"; do
-  for relations in '' "$parities"; do
+  for relations in '' "$parities" "$permutations"; do
     release test/importer/replacing.txt "$keys; $relations"
   done
 done
