@@ -136,7 +136,7 @@ For example, relate 0 to -1 by the permutation that swaps positions 100,000 and 
 ## What's proved
 These hold after any run of calls, for the package's three relations. Within the limits below, they also hold for a relation of your own that keeps the laws, whether or not its order matters. meaning.stet defines what it takes for evidence to be right.
 - **The answers are just what the standing statements imply.** Each standing statement is true in every answer. Two keys have a relation exactly when a chain of standing statements connects them, a key has a value exactly when such a chain leads to it from a standing anchor, and all such chains agree.
-- **The evidence is right.** An explanation is such a chain, quotes its statements as they were made, and visits no key twice. That of a value starts from the group's earliest anchor. A statement is refused only with evidence that it's false, which for a replacement never cites the old statement.
+- **The evidence is right.** An explanation is such a chain, quotes its statements as they were made, and visits no key twice. That of a value starts from the group's earliest anchor. A statement is refused exactly when the standing ones give evidence that it's false. The refusal holds such evidence, which for a replacement never cites the old statement.
 - **A change does just what it says.** Stating adds one statement under the next number, and withdrawing or clearing takes away just the statements that it should. Replacing succeeds exactly when withdrawing and then stating would, and leaves the same sets.
 - **A call that fails changes nothing.** A `WithdrawalError` comes exactly when a number doesn't stand, and gives that number and the right reason.
 - **Lookups and lists are exact.** Each has just the statements, keys or groups that it should, once each, and a key's numbers are lowest first.
@@ -151,7 +151,9 @@ For the package's three relations, it's also proved that they keep the laws, tha
 - `stet add` still reports calls of `panic`, unproved guards and loops that may not end, since it doesn't read the claims. The guards stay in your build as run-time checks.
 
 ### Using the proofs in your own
-Put a claim on your function, and cite `is_lawful()` of `Offset`, `Parity` or `Permutation`, as slow/promises.txt does. That's also the only way to prove that a change ends without a panic on a relation of your own, and that proof may need steps. After a replacement, your proof can use which statements stand, and so every relation and value, but not that the sets are identical to those of the two calls.
+Put a claim on your function, and cite `is_lawful()` of `Offset`, `Parity` or `Permutation`, as slow/promises.txt does. That's also the only way to prove that a change ends without a panic on a relation of your own, and that proof may need steps.
+
+Your program can prove that replacing succeeds exactly when withdrawing and then stating would, for any of the three relations, with no step but that citation. test/importer/replacing.txt is such a program. After a replacement, your proof can use which statements stand, and so every relation and value, but not that the sets are identical to those of the two calls.
 
 A program that says `must not panic` can only ask questions, and call `anchor` under a claim of its own. To make the other calls, say `must only panic explicitly`, and put `claim never panics except [offsets.count_statement]` on your function.
 
@@ -159,4 +161,4 @@ A program that says `must not panic` can only ask questions, and call `anchor` u
 - Random runs of calls are compared with a plain list of statements, on the three relations and on one with its own `equals`. Only these check the order of groups and of their keys, that no chain cites a statement that follows from earlier standing ones, and that a refusal visits no key twice and needs each statement that it cites.
 - Examples check `numbers()`, how things are printed, that `Offset(5)` has the amount 5, that `Parity.opposite` flips a value, and that `broken_law` catches each broken law.
 - Scripts run the calls on a million keys, and check that `replace` takes at most five times as long as withdrawing and then stating, on relations, values and keys of very mixed sizes. The other times and the memory above were measured by hand, and no check bounds them.
-- A script checks that a program can add the package and release, and that the examples above work as shown. slow/promises.sh, which is run by hand, has such a program prove its own claims about every call.
+- A script checks that a program can add the package and release, and that the examples above work as shown. slow/promises.sh, which is run by hand, has such programs prove their own claims from an empty cache: about every call with Text keys, and about when replacing succeeds with Int keys too.
